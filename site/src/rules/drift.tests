@@ -1,0 +1,61 @@
+import vectors { vec2 }
+import ./samples { flat_calm }
+import ./scenario { MilesEast, MilesNorth, Scenario }
+import ./sea { Point }
+
+fn positions(scenario: Scenario, hours: Size) -> List<Point> {
+  wakes(scenario, hours).map(wake => wake.at(F64(hours)))
+}
+
+fn middle(points: [Point]) -> Point {
+  vec2(points.sum(point => point.x), points.sum(point => point.y)) * (1.0 / F64(points.size))
+}
+
+fn is_near(a: Point, b: Point) -> Bool { (a - b).length() < 0.25 }
+
+test "the same scenario gives the same cloud, and another seed gives another" {
+  expect positions(flat_calm, 10) == positions(flat_calm, 10)
+  expect positions(flat_calm, 10) != positions(Scenario { ..flat_calm, seed: 2 }, 10)
+}
+
+test "following the rafts for longer doesn't change where they were" {
+  windy = Scenario { ..flat_calm, wind_knots: 30, wind_veer: 4 }
+  expect wakes(windy, 30).map(wake => wake.at(10.0)) == positions(windy, 10)
+}
+
+test "a current of 1.5 knots carries the cloud 15 miles its own way in 10 hours" {
+  scenario = Scenario { ..flat_calm, east: -5, north: 2, current_toward: 90, current_tenths: 15 }
+  expect is_near(middle(positions(scenario, 10)), vec2(10.0, 2.0))
+}
+
+test "a north wind blows the cloud south at 3% of its speed" {
+  expect is_near(middle(positions(Scenario { ..flat_calm, wind_knots: 20 }, 10)), vec2(0.0, -6.0))
+}
+
+test "a wind that veers from north to east bends the drift through a quarter circle" {
+  // The arc is 9 miles long, so its radius is 5.73.
+  scenario = Scenario { ..flat_calm, wind_knots: 20, wind_veer: 6 }
+  expect is_near(middle(positions(scenario, 15)), vec2(-5.73, -5.73))
+}
+
+test "the cloud starts as wide as the position's error, and spreads" {
+  // After 10 hours the current's error adds 2.5 miles, and 2² + 2.5² is 10.25.
+  (hours, variance) = each((0, 4.0), (10, 10.25))
+  found = positions(flat_calm, hours).sum(point => point.x * point.x) / F64(raft_count)
+  expect (found / variance).is_near(1.0, 0.1)
+}
+
+test "rafts that are blown ashore stay at the water's edge" {
+  onshore = Scenario { ..flat_calm, north: 12, wind_from: 180, wind_knots: 45, current_tenths: 25 }
+  for wake in wakes(onshore, 24) {
+    end = wake.at(24.0)
+    expect end == wake.at(20.0)
+    expect 0.0 <= sea.shoreline(end.x) - end.y < 0.1
+  }
+}
+
+test "every last position is in deep water" (east: MilesEast, north: MilesNorth) {
+  expect sea.is_deep(Scenario { ..flat_calm, east, north }.last_position())
+}
+
+expect Wake { hourly: [vec2(0.0, 0.0), vec2(4.0, 8.0)] }.at(0.25) == vec2(1.0, 2.0)

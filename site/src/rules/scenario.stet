@@ -1,0 +1,46 @@
+// What's known when the alarm is raised. The cloud is worked out from this and nothing else.
+import json { Json }
+import vectors { vec2 }
+import ./sea { Bearing, Point }
+
+// These two ranges keep the last position in deep water.
+pub type MilesEast = Int where -30 <= it <= 30
+pub type MilesNorth = Int where -30 <= it <= 12
+
+pub type PositionError = Int where 1 <= it <= 10
+pub type HoursAdrift = Int where 2 <= it <= 24
+pub type WindKnots = Int where 0 <= it <= 45
+pub type Veer = Int where -6 <= it <= 6
+pub type CurrentTenths = Int where 0 <= it <= 25
+pub type Seed = Int where 1 <= it <= 9999, "Give a number from 1 to 9999."
+
+pub table Visibility | label: Str    | sweep_factor: F64 {
+  clear              | "Clear"       | 1.0
+  haze               | "Haze"        | 0.75
+  fog                | "Fog patches" | 0.45
+}
+
+pub data Scenario {
+  east: MilesEast,
+  north: MilesNorth,
+  position_error: PositionError,  // The standard deviation each way, in miles.
+  hours_adrift: HoursAdrift,      // From the last position to the first search.
+  wind_from: Bearing,
+  wind_knots: WindKnots,
+  wind_veer: Veer,  // Degrees clockwise in each hour.
+  current_toward: Bearing,
+  current_tenths: CurrentTenths,  // Tenths of a knot.
+  visibility: Visibility,
+  seed: Seed,
+}
+
+pub Visibility is Json
+pub Scenario is Json
+
+pub fn Scenario.last_position(self) -> Point { vec2(F64(@east), F64(@north)) }
+
+pub fn Scenario.current_knots(self) -> F64 { F64(@current_tenths) / 10.0 }
+
+pub fn Scenario.wind_from_after(self, hours: F64) -> F64 {
+  F64(@wind_from) + F64(@wind_veer) * hours
+}
