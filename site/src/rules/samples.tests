@@ -1,5 +1,7 @@
 // Plain values for the tests of the rules to start from.
+import vectors { vec2 }
 import ./scenario { Scenario }
+import ./search_box { SearchBox }
 
 pub const flat_calm = Scenario {
   east: 0,
@@ -13,4 +15,12 @@ pub const flat_calm = Scenario {
   current_tenths: 0,
   visibility: :clear,
   seed: 1,
+}
+
+// A box that a test can generate, somewhere around the bight. Some are out of reach or over land.
+pub data Sketch { east: i8, north: i8, length: u8, width: u8, heading: u16 }
+
+pub fn Sketch.box(self) -> SearchBox {
+  center = vec2(F64(@east), F64(@north)) * 0.25
+  SearchBox(center, F64(@length) / 4.0, F64(@width) / 4.0, @heading)
 }

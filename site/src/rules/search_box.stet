@@ -1,0 +1,55 @@
+// The rectangle that one craft searches. Its tracks run along its length, on its heading.
+import json { Json }
+import vectors { vec2 }
+import ./sea { Bearing, Point }
+
+pub const shortest_side = 1.0
+pub const longest_side = 60.0
+
+// No scenario's cloud drifts this far from the origin.
+pub const chart_reach = 400.0
+
+pub type Side = F64 where shortest_side <= it <= longest_side, "Give from 1 to 60 miles."
+pub type Coordinate = F64 where -chart_reach <= it <= chart_reach
+
+pub data SearchBox {
+  east: Coordinate,
+  north: Coordinate,
+  length: Side,
+  width: Side,
+  heading: Bearing,
+}
+
+pub SearchBox is Json
+
+// The nearest box to these measures, to a tenth of a mile.
+pub fn SearchBox.new(center: Point, length: F64, width: F64, heading: Int) -> SearchBox {
+  SearchBox {
+    east: tenths_within(center.x, -chart_reach, chart_reach),
+    north: tenths_within(center.y, -chart_reach, chart_reach),
+    length: tenths_within(length, shortest_side, longest_side),
+    width: tenths_within(width, shortest_side, longest_side),
+    heading: heading.floor_mod(360),
+  }
+}
+
+fn tenths_within(miles: F64, low: F64, high: F64) -> F64 {
+  ((miles * 10.0).round() / 10.0).clamp(low, high)
+}
+
+pub fn SearchBox.center(self) -> Point { vec2(@east, @north) }
+
+pub fn SearchBox.area(self) -> F64 { @length * @width }
+
+// The point that's so far ahead of the center, and so far to starboard of it.
+pub fn SearchBox.point_at(self, ahead: F64, across: F64) -> Point {
+  forward = sea.toward(F64(@heading))
+  @center() + forward * ahead + sea.to_starboard(forward) * across
+}
+
+// The corners in order, so that each is opposite the next but one.
+pub fn SearchBox.corners(self) -> List<Point> {
+  [(0.5, -0.5), (0.5, 0.5), (-0.5, 0.5), (-0.5, -0.5)].map(
+    ((ahead, across)) => @point_at(ahead * @length, across * @width)
+  )
+}

@@ -1,0 +1,111 @@
+// Fits as many back-and-forth tracks into a box as a craft has the endurance for.
+import ./craft { Craft }
+import ./route { Route, Waypoint }
+import ./sea
+import ./search_box { SearchBox }
+
+pub type Sortie {
+  pub readonly craft: Craft,
+  pub readonly box: SearchBox,
+  pub readonly tracks: Int,
+  pub readonly route: Route,
+}
+  // The route is held to this craft's own base, speed and endurance.
+  claim @route.limits == @craft.limits()
+  // It includes every track that the sortie is given credit for.
+  claim @tracks >= 1
+  claim @route.waypoints
+    == [@route.limits.base] + pattern(@box, @tracks, @route.limits.base) + [@route.limits.base]
+
+pub type Refusal = out_of_reach | over_shoals
+
+pub fn Sortie.plan(craft: Craft, box: SearchBox) -> Sortie {
+  spec is_afloat = not craft.is_boat() or is_in_deep_water(box)
+  claim succeeds == (is_afloat and route_with(craft, box, 1) is not none)
+  claim if succeeds { result.craft == craft and identical(result.box, box) }
+
+  // The tracks are as tight as they can be.
+  claim if succeeds and result.tracks < most_tracks(craft, box) {
+    route_with(craft, box, result.tracks + 1) is none
+  }
+
+  if craft.is_boat() and not is_in_deep_water(box) { fail Refusal.over_shoals }
+  var longest = route_with(craft, box, 1) else fail Refusal.out_of_reach
+
+  // Each track that's added makes the route longer, so the limit can be found by halving.
+  var tracks = 1, too_many = most_tracks(craft, box) + 1
+  while too_many - tracks > 1 {
+    invariant too_many > most_tracks(craft, box)
+      or (too_many > tracks and route_with(craft, box, too_many) is none)
+
+    middle = (tracks + too_many) / 2
+    if route_with(craft, box, middle) is some(longer) {
+      (tracks, longest) = (middle, longer)
+    } else {
+      too_many = middle
+    }
+  }
+
+  Sortie { craft, box, tracks, route: longest }
+}
+
+// Deep water is convex, so the corners speak for the whole box, and for the trips to and from it.
+fn is_in_deep_water(box: SearchBox) -> Bool { box.corners().all(sea.is_deep) }
+
+fn most_tracks(craft: Craft, box: SearchBox) -> Int {
+  (box.width * F64(craft.most_per_mile)).floor().to_int_clamped()
+}
+
+fn route_with(craft: Craft, box: SearchBox, tracks: Int) -> Route? {
+  limits = craft.limits()
+  Route.through(pattern(box, tracks, limits.base), limits)
+}
+
+// The tracks, begun from whichever end of the box makes the trips out and home shorter.
+fn pattern(box: SearchBox, tracks: Int, base: Waypoint) -> List<Waypoint> {
+  (from_astern, from_ahead) = (lay_tracks(box, tracks, -0.5), lay_tracks(box, tracks, 0.5))
+  if transit(from_astern, base) <= transit(from_ahead, base) { from_astern } else { from_ahead }
+}
+
+// The two ends of each track. The outer tracks are half a spacing inside the box's edges.
+fn lay_tracks(box: SearchBox, tracks: Int, first_end: F64) -> List<Waypoint> {
+  claim result.size == 2 * max(tracks, 0)
+
+  var ends = List<Waypoint>(), ahead = first_end * box.length
+  for track in 0..tracks {
+    across = ((F64(track) + 0.5) / F64(tracks) - 0.5) * box.width
+    ends.push(Waypoint.nearest(box.point_at(ahead, across)))
+    ahead = -ahead
+    ends.push(Waypoint.nearest(box.point_at(ahead, across)))
+  }
+
+  ends
+}
+
+fn transit(ends: [Waypoint], base: Waypoint) -> Int {
+  route.distance(base, ends[0]) + route.distance(ends[ends.size - 1], base)
+}
+
+pub fn Sortie.spacing(self) -> F64 { @box.width / F64(@tracks) }
+
+// Whether it's the craft's steering, and not its endurance, that rules out another track.
+pub fn Sortie.is_at_tightest(self) -> Bool { @tracks >= most_tracks(@craft, @box) }
+
+// How the craft's endurance is spent, in minutes.
+pub data Timing { out: Int, searching: Int, home: Int, spare: Int }
+
+pub fn Sortie.timing(self) -> Timing {
+  claim result.spare >= 0
+  claim result.out + result.searching + result.home + result.spare == @craft.endurance
+
+  (limits, waypoints) = (@route.limits, @route.waypoints[..])
+  arrives = limits.minutes_for(route.length(waypoints[..2]))
+  leaves = limits.minutes_for(route.length(waypoints[..waypoints.size - 1]))
+  returns = @route.minutes()
+  Timing {
+    out: arrives,
+    searching: leaves - arrives,
+    home: returns - leaves,
+    spare: @craft.endurance - returns,
+  }
+}
