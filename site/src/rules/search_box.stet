@@ -53,3 +53,20 @@ pub fn SearchBox.corners(self) -> List<Point> {
     ((ahead, across)) => @point_at(ahead * @length, across * @width)
   )
 }
+
+// A box whose trigonometry has been done once, to test thousands of points against.
+pub type Footprint { center: Point, forward: Point, half_length: F64, half_width: F64 }
+
+pub fn SearchBox.footprint(self) -> Footprint {
+  Footprint {
+    center: @center(),
+    forward: sea.toward(F64(@heading)),
+    half_length: @length / 2.0,
+    half_width: @width / 2.0,
+  }
+}
+
+pub fn Footprint.covers(self, point: Point) -> Bool {
+  offset = point - @center
+  offset.dot(@forward).abs() <= @half_length and offset.cross(@forward).abs() <= @half_width
+}

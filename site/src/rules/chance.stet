@@ -1,0 +1,36 @@
+// Chances and weights are whole numbers, so that no rounding can carry one past its limit.
+must not panic
+
+pub const certain = 10_000
+
+pub type Chance = Int where 0 <= it <= certain
+
+// The chance of spotting a raft that's there, which no search can be sure of.
+pub type Detection = Int where 0 <= it < certain
+
+// How much a point is still believed in. It starts full, and no search rules it out altogether.
+pub const full_weight = 100_000_000
+pub type Weight = Int where 1 <= it <= full_weight
+
+// Koopman's formula for a random search. Coverage is the sweep width over the track spacing.
+pub fn detection_at(coverage: F64) -> Detection {
+  (F64(certain) * (1.0 - (-coverage).exp())).round().to_int_clamped(0, certain - 1)
+}
+
+// The chance that at least one of two craft spots the raft. The second only adds to the times when
+// the first has missed it.
+pub fn either(first: Detection, second: Detection) -> Detection {
+  claim max(first, second) <= result <= first + second
+  claim 0 <= (certain - result) * certain - (certain - first) * (certain - second) < certain
+
+  first + (certain - first) * second / certain
+}
+
+// What's left of a point's weight after a search there has missed: Bayes' rule, rounded up.
+pub fn after_miss(weight: Weight, detection: Detection) -> Weight {
+  claim 0 <= result * certain - weight * (certain - detection) < certain
+  claim result <= weight
+  claim if detection == 0 { result == weight }
+
+  weight - weight * detection / certain
+}

@@ -1,0 +1,107 @@
+// The places where the raft might be, what a search stands to find, and what an empty one teaches.
+import ./chance { Chance, Detection, Weight, certain, full_weight }
+import ./sea { Point }
+import ./search_box { Footprint }
+
+// One place where the raft might be. Its probability is its share of the whole cloud's weight.
+pub data Spot { position: Point, weight: Weight = full_weight }
+
+// What one craft's search covers, and how well.
+pub data Sweep { footprint: Footprint, detection: Detection }
+
+spec fn is_searched(position: Point, sweeps: [Sweep]) -> Bool {
+  any sweep in sweeps { sweep.footprint.covers(position) }
+}
+
+// The chance that some craft spots a raft at this position.
+pub fn detection_of(position: Point, sweeps: [Sweep]) -> Detection {
+  // However many boxes overlap, its type keeps it short of certainty. It's no worse than any one.
+  claim every sweep in sweeps {
+    if sweep.footprint.covers(position) { result >= sweep.detection }
+  }
+
+  claim if not is_searched(position, sweeps) { result == 0 }
+
+  var combined: Detection = 0
+  for sweep in sweeps {
+    if sweep.footprint.covers(position) { combined = chance.either(combined, sweep.detection) }
+  }
+
+  combined
+}
+
+fn Spot.weight_after(self, sweeps: [Sweep]) -> Weight {
+  claim result <= @weight
+
+  chance.after_miss(@weight, detection_of(@position, sweeps))
+}
+
+// The cloud once these sweeps have found nothing.
+pub fn after_empty_search(spots: [Spot], sweeps: [Sweep]) -> List<Spot> {
+  claim result.size == spots.size
+  claim every i, spot in spots {
+    identical(result[i].position, spot.position)
+      and result[i].weight == chance.after_miss(spot.weight, detection_of(spot.position, sweeps))
+  }
+
+  // No point gains on one that wasn't searched. The two ratios are multiplied out.
+  claim every j, unsearched in spots {
+    if not is_searched(unsearched.position, sweeps) {
+      every i, spot in spots {
+        result[i].weight * unsearched.weight <= spot.weight * result[j].weight
+      }
+    }
+  }
+
+  spots.map(spot => Spot { ..spot, weight: spot.weight_after(sweeps) })
+}
+
+pub fn total_weight(spots: [Spot]) -> Int { spots.sum(spot => spot.weight) }
+
+// The chance that the sweeps find the raft, which is the share of the weight that they'd remove.
+pub fn chance_of_success(spots: [Spot], sweeps: [Sweep]) -> Chance {
+  spec whole = spots.sum(spot => spot.weight)
+  spec left = spots.sum(spot => spot.weight_after(sweeps))
+  claim if whole > 0 { result == (whole - left) * certain / whole }
+
+  var found = 0, total = 0
+  for i, spot in spots {
+    invariant total == spots[..i].sum(earlier => earlier.weight)
+    invariant total - found == spots[..i].sum(earlier => earlier.weight_after(sweeps))
+
+    found += spot.weight - spot.weight_after(sweeps)
+    total += spot.weight
+  }
+
+  share(found, total)
+}
+
+// The chance that the raft is in a box, whether or not it would be seen.
+pub fn containment(spots: [Spot], footprint: Footprint) -> Chance {
+  var inside = 0, total = 0
+  for spot in spots {
+    if footprint.covers(spot.position) { inside += spot.weight }
+    total += spot.weight
+  }
+
+  share(inside, total)
+}
+
+// The chance that all the searches so far had between them, which is the weight that has gone.
+pub fn chance_so_far(spots: [Spot]) -> Chance {
+  var gone = 0, total = 0
+  for spot in spots {
+    gone += full_weight - spot.weight
+    total += full_weight
+  }
+
+  share(gone, total)
+}
+
+// Every caller has to prove that its part is within the whole, so nothing needs to be clamped.
+fn share(part: Int, whole: Int) -> Int {
+  proved require 0 <= part <= whole
+  claim 0 <= result <= certain
+
+  if whole == 0 { 0 } else { part * certain / whole }
+}

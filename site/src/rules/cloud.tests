@@ -1,0 +1,50 @@
+import vectors { vec2 }
+import ./search_box { SearchBox }
+
+// Four spots in a row. The first is in the west box, the second in both, the third in the east box
+// and the last in neither.
+const row = List.filled_by(4, i => Spot { position: vec2(10.0 * F64(i), 0.0) })
+
+fn sweep_at(east: F64, detection: Detection) -> Sweep {
+  Sweep { footprint: SearchBox(vec2(east, 0.0), 12.0, 2.0, 90).footprint(), detection }
+}
+
+const overlapping = [sweep_at(5.0, 8000), sweep_at(15.0, 5000)]
+
+test "an overlap is counted once" {
+  expect row.map(spot => detection_of(spot.position, overlapping)) == [8000, 9000, 5000, 0]
+  expect chance_of_success(row, overlapping) == 5500
+}
+
+test "an empty search leaves each point the chance that it was missed" {
+  after = after_empty_search(row, overlapping)
+  expect after.map(spot => spot.weight * 100 / full_weight) == [20, 10, 50, 100]
+  expect chance_so_far(after) == 5500
+}
+
+test "the same search is worth less a second time, and the water outside it more" {
+  after = after_empty_search(row, overlapping)
+
+  // It would remove 16 + 9 + 25 of the 180 that's left.
+  expect chance_of_success(after, overlapping) == 2777
+  outside = sweep_at(30.0, 0).footprint
+  expect containment(row, outside) == 2500
+  expect containment(after, outside) == 5555
+}
+
+test "a box covers what's along its heading" {
+  footprint = SearchBox(vec2(1.0, 1.0), 10.0, 2.0, 45).footprint()
+  expect footprint.covers(vec2(4.0, 4.0))
+  expect not footprint.covers(vec2(5.0, 5.0))
+  expect not footprint.covers(vec2(-2.0, 4.0))
+}
+
+test "a cloud outlasts any number of near-perfect searches" {
+  var spots: List<Spot> = [row[0]]
+  for _ in 0..20 { spots = after_empty_search(spots, [sweep_at(0.0, 9999)]) }
+  expect total_weight(spots) == 1
+  expect chance_so_far(spots) == 9999
+}
+
+expect chance_of_success(row, []) == 0
+expect chance_of_success([], overlapping) == 0
