@@ -1,0 +1,93 @@
+// An exercise, from the alarm to the debrief. It holds only what the trainee decided, and the cloud
+// and the log are worked out from that.
+import json { Json }
+import ./chance { Chance }
+import ./cloud { Spot }
+import ./drift { Wake }
+import ./plan { Plan }
+import ./scenario { Scenario }
+
+pub const most_searches = 5
+
+// This is as long as any craft's endurance, so they're all home before the next search.
+pub const hours_between_searches = 6
+
+pub type Stage = planning | found | called_off
+
+// `plan` is the search that's being planned, or else the one that found the raft.
+pub data Exercise {
+  scenario: Scenario,
+  empty_searches: List<Plan> = [],
+  plan: Plan = Map(),
+  stage: Stage = :planning,
+}
+  where empty_searches.size <= most_searches
+    and (stage == :called_off or empty_searches.size < most_searches)
+
+pub Stage is Json
+pub Exercise is Json
+
+// The hours from the last position to a search. The first search's index is 0.
+pub fn hour_of(scenario: Scenario, index: Size) -> Int {
+  scenario.hours_adrift + index * hours_between_searches
+}
+
+pub fn wakes_for(scenario: Scenario) -> List<Wake> {
+  drift.wakes(scenario, hour_of(scenario, most_searches))
+}
+
+pub fn Exercise.hour(self) -> Int { hour_of(@scenario, @empty_searches.size) }
+
+pub fn Exercise.can_search(self) -> Bool {
+  @stage == :planning and not plan.sorties(@plan).is_empty()
+}
+
+// Records that the plan found nothing, and moves on to the next search, if there's to be one.
+pub fn Exercise.mark_empty(edit self) {
+  if not @can_search() { return }
+  searches = @empty_searches + [@plan]
+  next: Stage = if searches.size < most_searches { :planning } else { :called_off }
+  self = Exercise { scenario: @scenario, empty_searches: searches, stage: next }
+}
+
+// The cloud before any search, and then after each empty one. A raft keeps its weight as it drifts,
+// so the hole that a search leaves moves with the water.
+pub fn clouds(scenario: Scenario, empty_searches: [Plan], wakes: [Wake]) -> List<List<Spot>> {
+  var all: List<List<Spot>> = [wakes.map(wake => Spot { position: wake.at(0.0) })]
+  for index, search in empty_searches {
+    searched = drifted(all[index], wakes, F64(hour_of(scenario, index)))
+    all.push(cloud.after_empty_search(searched, plan.sweeps(search, scenario)))
+  }
+
+  all
+}
+
+// The same rafts at another time.
+pub fn drifted(spots: [Spot], wakes: [Wake], hours: F64) -> List<Spot> {
+  require spots.size == wakes.size
+  claim result.size == spots.size and every i, spot in spots { result[i].weight == spot.weight }
+
+  List.filled_by(spots.size, i => Spot { ..spots[i], position: wakes[i].at(hours) })
+}
+
+pub data LogEntry { number: Int, hour: Int, area: F64, chance: Chance, chance_so_far: Chance }
+
+// A line for each search that has been made.
+pub fn log(scenario: Scenario, searches: [Plan], wakes: [Wake]) -> List<LogEntry> {
+  history = clouds(scenario, searches, wakes)
+  List.filled_by(searches.size, index => {
+    hour = hour_of(scenario, index)
+    before = drifted(history[index], wakes, F64(hour))
+    LogEntry {
+      number: index + 1,
+      hour,
+      area: plan.sorties(searches[index]).sum(sortie => sortie.box.area()),
+      chance: cloud.chance_of_success(before, plan.sweeps(searches[index], scenario)),
+      chance_so_far: cloud.chance_so_far(history[index + 1]),
+    }
+  })
+}
+
+pub fn Exercise.searches_made(self) -> List<Plan> {
+  if @stage == :found { @empty_searches + [@plan] } else { @empty_searches }
+}

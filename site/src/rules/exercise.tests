@@ -1,0 +1,58 @@
+import vectors { vec2 }
+import ./chance { full_weight }
+import ./craft { Craft }
+import ./samples { flat_calm }
+import ./search_box { SearchBox }
+
+// At 1 knot the cloud is 10 miles east for the first search, and 16 for the second.
+const setting_east = Scenario { ..flat_calm, current_toward: 90, current_tenths: 10 }
+
+fn helicopter_at(east: F64) -> Plan {
+  Map.of([Craft.helicopter], craft => (craft, SearchBox(vec2(east, 0.0), 6.0, 6.0, 0)))
+}
+
+expect Craft.all.all(craft => craft.endurance <= hours_between_searches * 60)
+
+test "each search lowers just the rafts that were in its box at its own hour" {
+  wakes = wakes_for(setting_east)
+  [_, first, second] = clouds(setting_east, [helicopter_at(10.0), helicopter_at(18.0)], wakes)
+    else panic("there should be three")
+  for i, wake in wakes {
+    (early, late) = (wake.at(10.0), wake.at(16.0))
+    expect (first[i].weight < full_weight) == (7.0 <= early.x <= 13.0 and early.y.abs() <= 3.0)
+    expect (second[i].weight < first[i].weight) == (15.0 <= late.x <= 21.0 and late.y.abs() <= 3.0)
+  }
+}
+
+test "a box that's out of reach rules nothing out" {
+  far = Scenario { ..flat_calm, north: -30, current_toward: 180, current_tenths: 25 }
+  wakes = wakes_for(far)
+  search = Map.of([Craft.lifeboat], craft => (craft, SearchBox(vec2(0.0, -55.0), 9.0, 9.0, 0)))
+  expect clouds(far, [search], wakes)[1].all(spot => spot.weight == full_weight)
+}
+
+test "the running chance is that of the first search, or failing that the second" {
+  searches = [helicopter_at(10.0), helicopter_at(18.0)]
+  [first, second] = log(setting_east, searches, wakes_for(setting_east)) else panic("two lines")
+  expect (first.hour, second.hour, second.area) == (10, 16, 36.0)
+  expect first.chance_so_far == first.chance and first.chance > 3000
+  expect (second.chance_so_far - chance.either(first.chance, second.chance)).abs() <= 2
+}
+
+test "marking a search empty moves on six hours, and doing it twice does no more" {
+  var exercise = Exercise { scenario: flat_calm, plan: helicopter_at(0.0) }
+  exercise.mark_empty()
+  exercise.mark_empty()
+  expect exercise.empty_searches == [helicopter_at(0.0)]
+  expect exercise.hour() == 16 and exercise.plan.is_empty()
+}
+
+test "the fifth empty search ends the exercise" {
+  var exercise = Exercise { scenario: flat_calm }
+  for _ in 0..7 {
+    exercise.plan = helicopter_at(0.0)
+    exercise.mark_empty()
+  }
+
+  expect exercise.stage == :called_off and exercise.empty_searches.size == 5
+}
