@@ -1,0 +1,29 @@
+.chart { position: relative; overflow: hidden; background: var(--sea); container-type: size }
+
+#chart {
+  position: absolute;
+  inset: 0;
+  width: 100%;
+  height: 100%;
+  touch-action: none;
+  user-select: none;
+  cursor: grab;
+}
+
+/* A dark edge keeps each label readable over the cloud. */
+#chart :global(text) {
+  paint-order: stroke;
+  stroke: rgb(8 26 44 / 0.75);
+  stroke-width: 3;
+  stroke-linejoin: round;
+}
+
+.zoom {
+  position: absolute;
+  top: 28px;
+  right: 12px;
+  display: grid;
+  border: 1px solid var(--border);
+  border-radius: var(--radius);
+  background: var(--glass);
+}

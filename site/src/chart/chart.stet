@@ -1,0 +1,47 @@
+// The chart: its layers from the bottom up, and the controls that lie over them.
+import browser
+import icons
+import extra/gestures
+import ../icon_button { IconButton }
+import ./backdrop
+import ./camera
+import ./cloud_layer
+import ./pointer
+
+fn watch_size(element: HTMLElement) {
+  ResizeObserver(_ => camera.resize(F64(element.client_width), F64(element.client_height)))
+    .observe(element)
+}
+
+pub view Chart() {
+  <section class="chart" aria-label="Chart" on.mount={watch_size(element)}>
+    <svg
+      id="chart"
+      role="group"
+      aria-label="The cloud of places where the raft might be"
+      on.pointerdown={pointer.press(event)}
+      on.pointermove={pointer.move(event)}
+      on.pointerup={pointer.lift(event)}
+      on.pointercancel={pointer.cancel(event)}
+      on.wheel.prevent={camera.follow(gestures.wheel(event, always_zooms: true))}
+    >
+      <g id="sea" transform={camera.transform}><backdrop.Coast/></g>
+      <backdrop.Grid/>
+      <g transform={camera.transform}>
+        <cloud_layer.Cloud/>
+      </g>
+      <backdrop.Bases/>
+      <cloud_layer.LastPosition/>
+    </svg>
+    <ZoomButtons/>
+  </section>
+}
+
+view ZoomButtons() {
+  <div class="zoom">
+    <IconButton icon={icons.plus} label="Zoom in" on.click={camera.zoom(1.5)}/>
+    <IconButton icon={icons.minus} label="Zoom out" on.click={camera.zoom(1.0 / 1.5)}/>
+    <IconButton icon={icons.focus} label="Zoom to the cloud" on.click={camera.show(:cloud)}/>
+    <IconButton icon={icons.map} label="Show the bases too" on.click={camera.show(:everything)}/>
+  </div>
+}
