@@ -7,7 +7,7 @@ pub const chart = css("#chart")
 
 // The pairs of numbers in an attribute, such as a path's `d` or a `transform`.
 pub fn points_in(tab: BrowserTab, selector: Str, attribute: Str) -> List<Point> {
-  text = tab.attribute(css(selector), attribute) else ""
+  text = (tab.attribute(css(selector), attribute) else "").replace("h0", "")
   spaced = text.bytes.map(c => if c is '0'..='9' | '-' | '.' { c } else { ' ' }).utf8_lossy()
   numbers = spaced.split(' ').list().filter_map(word => word.to_float())
   List.filled_by(numbers.size / 2, i => vec2(numbers[2 * i], numbers[2 * i + 1]))

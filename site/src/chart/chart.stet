@@ -6,6 +6,7 @@ import ../icon_button { IconButton }
 import ./backdrop
 import ./camera
 import ./cloud_layer
+import ./legend { Legend }
 import ./pointer
 
 fn watch_size(element: HTMLElement) {
@@ -28,12 +29,14 @@ pub view Chart() {
       <g id="sea" transform={camera.transform}><backdrop.Coast/></g>
       <backdrop.Grid/>
       <g transform={camera.transform}>
-        <cloud_layer.Cloud/>
+        <cloud_layer.Shading/>
+        <cloud_layer.Dots/>
       </g>
       <backdrop.Bases/>
       <cloud_layer.LastPosition/>
     </svg>
     <ZoomButtons/>
+    <Legend/>
   </section>
 }
 

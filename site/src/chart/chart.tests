@@ -1,4 +1,4 @@
-import test_tabs { open_tab }
+import test_tabs { css, open_tab }
 import vectors { vec2 }
 import ../helpers { chart, pixel_of, point_at, points_in }
 
@@ -27,4 +27,17 @@ test "zooming in makes a mile half as long again" {
   before = points_in(tab, "#sea", "transform")[1].x
   tab.click("Zoom in")
   expect points_in(tab, "#sea", "transform")[1].x.is_near(before * 1.5, 1e-9)
+}
+
+test "the cloud is drawn where 12 hours of wind and current have taken it" {
+  // The current goes 9.6 miles on 100°, and the leeway 6.4 miles on 128°.
+  dots = points_in(open_tab("/"), ".dots", "d")
+  expect dots.size == 2000
+  expect (dots.sum(dot => dot.x) / 2000.0).is_near(8.5, 0.3)
+  expect (dots.sum(dot => dot.y) / 2000.0).is_near(3.4, 0.3)
+}
+
+test "the legend gives the wind as it has veered by the time of the search" {
+  expect open_tab("/").texts(css(".legend li"))
+    == ["Wind 18 kn from 326°", "Current 0.8 kn to 100°", "Likeliest 50% 80% 95%"]
 }

@@ -1,9 +1,21 @@
 // The cloud, and the last position that it drifted from.
 import ../desk
+import ../rules/density { Density }
 import ./camera
 import ./paths
 
-pub view Cloud() {
+pub const shaded_percents = [50, 80, 95]
+
+pub view Shading() {
+  live smooth = Density(desk.spots)
+
+  for percent in shaded_percents {
+    tiles = @smooth.likeliest(F64(percent) / 100.0, desk.spots)
+    <path class="shading holds-{percent}" d={tiles.map(tile => paths.polygon(tile)).join("")}/>
+  }
+}
+
+pub view Dots() {
   live dots = paths.dots(desk.spots.map(spot => spot.position))
 
   <path class="dots" d={@dots} stroke-width={2.2 / camera.place.scale}/>
