@@ -1,5 +1,6 @@
 import widgets/tooltips
 import ./chart/chart { Chart }
+import ./panels/sidebar { Sidebar }
 
 view Page() {
   <div class="app dark">
@@ -9,6 +10,7 @@ view Page() {
     </header>
     <main>
       <Chart/>
+      <Sidebar/>
     </main>
     <tooltips.Tooltips/>
   </div>

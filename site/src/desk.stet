@@ -1,9 +1,17 @@
-// The exercise that's on the trainee's desk, and all that follows from it.
+// The exercise that's on the trainee's desk, all that follows from it, and the ways to change it.
+import ./rules/cloud
+import ./rules/craft { Craft }
 import ./rules/exercise { Exercise }
+import ./rules/plan
 import ./rules/presets { presets }
+import ./rules/search_box { SearchBox }
 
 pub var current = Exercise { scenario: presets[0].scenario }
 
+// The craft whose box has handles, and whose figures are open.
+pub var selected: Craft? = none
+
+// These are apart from `current`, so that moving a box doesn't work the drift out again.
 pub live scenario = @current.scenario
 pub live empty_searches = @current.empty_searches
 pub live hour = @current.hour()
@@ -13,3 +21,14 @@ pub live clouds = exercise.clouds(@scenario, @empty_searches, @wakes)
 
 // The cloud that the present search is planned over.
 pub live spots = exercise.drifted(@clouds[@empty_searches.size], @wakes, F64(@hour))
+pub live sweeps = plan.sweeps(@current.plan, @scenario)
+pub live chance = cloud.chance_of_success(@spots, @sweeps)
+
+pub fn select(craft: Craft?) { @selected = craft }
+
+pub fn set_box(craft: Craft, box: SearchBox) {
+  @current.plan[craft] = box
+  @selected = craft
+}
+
+pub fn recall(craft: Craft) { _ = @current.plan.swap_remove(craft) }

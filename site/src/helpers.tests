@@ -23,3 +23,12 @@ pub fn point_at(tab: BrowserTab, east: F64, north: F64) {
   pixel = pixel_of(tab, east, north)
   tab.point_at(chart, pixel.x, pixel.y)
 }
+
+pub fn enter(tab: BrowserTab, field: Str, text: Str) {
+  tab.type(field, text)
+  tab.press("enter")
+}
+
+pub fn percent_in(tab: BrowserTab, selector: Str) -> F64 {
+  tab.texts(css(selector))[0].replace("%", "").to_float() else panic("that isn't a percentage")
+}

@@ -1,4 +1,5 @@
 // How figures are written on the page.
+import ./rules/chance { Chance }
 
 pub fn bearing(degrees: Int) -> Text { "{degrees.floor_mod(360).zero_pad(3)}°" }
 
@@ -12,3 +13,19 @@ pub fn northing(miles: Int) -> Text {
 
 expect bearing(365) == "005°" and bearing(-10) == "350°"
 expect easting(-6) == "6 W" and northing(9) == "9 N"
+
+// It's rounded down, so that nothing short of certainty is shown as 100%.
+pub fn percent(chance: Chance) -> Text { "{chance / 100}.{chance / 10 % 10}%" }
+
+expect percent(9999) == "99.9%" and percent(705) == "7.0%"
+
+pub fn duration(minutes: Int) -> Text {
+  if minutes < 60 { return "{minutes} min" }
+  if minutes % 60 == 0 {
+    "{minutes / 60} h"
+  } else {
+    "{minutes / 60} h {(minutes % 60).zero_pad(2)}"
+  }
+}
+
+expect [59, 60, 125].map(duration) == ["59 min", "1 h", "2 h 05"]

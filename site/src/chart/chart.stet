@@ -4,6 +4,7 @@ import icons
 import extra/gestures
 import ../icon_button { IconButton }
 import ./backdrop
+import ./box_layer
 import ./camera
 import ./cloud_layer
 import ./legend { Legend }
@@ -31,6 +32,7 @@ pub view Chart() {
       <g transform={camera.transform}>
         <cloud_layer.Shading/>
         <cloud_layer.Dots/>
+        <box_layer.Boxes/>
       </g>
       <backdrop.Bases/>
       <cloud_layer.LastPosition/>

@@ -1,0 +1,106 @@
+// One craft's place in the plan: whether it's sent, its box, and what that's worth.
+import icons { Icon }
+import ../chart/backdrop
+import ../desk
+import ../icon_button { IconButton }
+import ../rules/advice
+import ../rules/cloud
+import ../rules/craft { Craft }
+import ../rules/plan
+import ../rules/search_box { SearchBox }
+import ../rules/sortie { Refusal, Sortie }
+import ../words
+import ./figures { Figures }
+
+type Status = at_base | sent(Sortie) | refused(Refusal)
+
+fn status_of(craft: Craft, assigned: SearchBox?) -> Status {
+  box = assigned else return :at_base
+  :sent(Sortie.plan(craft, box) catch refusal { return :refused(refusal) })
+}
+
+table explain(refusal: Refusal) -> Str {
+  :out_of_reach => "It can't run even one track there and get home. Move the box nearer its base."
+  :over_shoals  => "It would run aground. Keep a boat's box south of the shoals."
+}
+
+fn send(craft: Craft) { desk.set_box(craft, advice.first_box(craft, desk.spots)) }
+
+pub view CraftCard(craft: Craft) {
+  live box: SearchBox? = desk.current.plan.get(craft)
+  live status = status_of(craft, @box)
+  live is_open = desk.selected == craft and @box is not none
+
+  <li class="craft {craft.name}" class.open={@is_open} tabindex="-1">
+    <header>
+      <button
+        class="plain name"
+        aria-label={craft.label}
+        aria-expanded={@is_open}
+        on.click={
+          if @box is none {
+            send(craft)
+          } else {
+            desk.select(if @is_open { none } else { craft })
+          }
+        }
+      >
+        <Icon name={backdrop.icon_of(craft)}/>
+        <b>{craft.label}</b>
+        <small>"{craft.knots} kn for {words.duration(craft.endurance)}"</small>
+      </button>
+      <Standing craft={craft} status={@status}/>
+    </header>
+    if @status is :refused(refusal) { <p class="danger" role="alert">{explain(refusal)}</p> }
+    if @is_open and @box is some(box) {
+      <BoxFields craft={craft} box={box}/>
+      if @status is :sent(sortie) { <Figures sortie={sortie}/> }
+    }
+  </li>
+}
+
+view Standing(craft: Craft, status: Status) {
+  if status is :sent(sortie) {
+    <strong class="alone">
+      {words.percent(cloud.chance_of_success(desk.spots, [plan.sweep(sortie, desk.scenario)]))}
+    </strong>
+  }
+  if status is :at_base {
+    <button class="small" aria-label="Send the {craft.name}" on.click={send(craft)}>"Send"</button>
+  } else {
+    <IconButton icon={icons.x} label="Recall the {craft.name}" on.click={desk.recall(craft)}/>
+  }
+}
+
+view BoxFields(craft: Craft, box: SearchBox) {
+  fn reshape(length: F64, width: F64, heading: Int) {
+    desk.set_box(craft, SearchBox(box.center(), length, width, heading))
+  }
+
+  <div class="fields">
+    <label>
+      "Length (nm)"
+      <input
+        inputmode="decimal"
+        value={box.length}
+        on.change={reshape(value, box.width, box.heading)}
+      />
+    </label>
+    <label>
+      "Width (nm)"
+      <input
+        inputmode="decimal"
+        value={box.width}
+        on.change={reshape(box.length, value, box.heading)}
+      />
+    </label>
+    <label>
+      "Heading (°)"
+      <input
+        inputmode="numeric"
+        value={box.heading}
+        on.change={reshape(box.length, box.width, value)}
+      />
+    </label>
+  </div>
+}

@@ -1,0 +1,93 @@
+import test_tabs { BrowserTab, css, open_tab, role }
+import vectors { vec2 }
+import ../helpers { enter, percent_in, points_in }
+import ../rules/bounds { Bounds }
+import ../rules/sea { Point }
+
+with test_tabs
+
+// This only suits a box whose sides run north and east.
+fn is_inside(corners: [Point], dot: Point) -> Bool {
+  box = Bounds.around(corners)
+  box.low.x <= dot.x <= box.high.x and box.low.y <= dot.y <= box.high.y
+}
+
+test "a craft's figures agree with those worked out by hand from the chart" {
+  tab = open_tab("/")
+  tab.click("Send the helicopter")
+  corners = points_in(tab, ".box.helicopter .outline", "d")
+  expect corners == [vec2(0.3, 10.4), vec2(8.3, 10.4), vec2(8.3, 2.4), vec2(0.3, 2.4)]
+
+  // Of its 225 miles, 27.4 go on the trip out, 151.6 on 18 tracks and their turns, and 33.9 on the
+  // trip home. That's a coverage of 0.8 / 0.444, and 1 - e^-1.8 is 83.47%.
+  expect tab.texts(css(".endurance li"))
+    == ["Out 19 min", "Search 1 h 41", "Home 22 min", "Spare 8 min"]
+  expect tab.texts(css(".spacing"))
+    == ["Time for 18 tracks, spaced 0.44 nm. Its lookouts sweep 0.80 nm in this weather."]
+  expect tab.texts(css(".product dd"))[1] == "83.4%"
+  inside = F64(points_in(tab, ".dots", "d").count(dot => is_inside(corners, dot))) / 20.0
+  expect percent_in(tab, ".product div:first-child dd").is_near(inside, 0.2)
+  for figure in [".product div:last-child dd", ".alone", "#chance"] {
+    expect percent_in(tab, figure).is_near(inside * 0.8347, 0.2)
+  }
+}
+
+test "the route that's drawn for each craft is within its range" {
+  tab = open_tab("/")
+  for (name, range) in [
+    ("helicopter", 225.0), ("plane", 375.0), ("cutter", 108.0), ("lifeboat", 110.0),
+  ] {
+    tab.click("Send the {name}")
+    enter(tab, "Width (nm)", "20")
+    [first, base, last] = points_in(tab, ".box.{name} .transit", "d") else panic("no transit")
+    tracks = points_in(tab, ".box.{name} .tracks", "d")
+    expect tracks.first() == first and tracks.last() == last
+    trip = [base] + tracks + [base]
+    miles = List.filled_by(trip.size - 1, i => (trip[i + 1] - trip[i]).length()).sum()
+
+    // One more track would add at most twice its 8 miles.
+    expect range - 16.5 < miles <= range
+  }
+}
+
+test "two boxes that overlap are worth less than their sum" {
+  tab = open_tab("/")
+  tab.click("Send the helicopter")
+  tab.click("Send the plane")
+  expect tab.has_text(css(".spacing"), "Room for only 16 tracks")
+  first = points_in(tab, ".box.helicopter .outline", "d")
+  second = points_in(tab, ".box.plane .outline", "d")
+  in_both =
+    points_in(tab, ".dots", "d").count(dot => is_inside(first, dot) and is_inside(second, dot))
+  counted_twice = F64(in_both) / 20.0 * 0.8347 * 0.7981
+  sum = percent_in(tab, ".helicopter .alone") + percent_in(tab, ".plane .alone")
+  expect counted_twice > 0.5 and percent_in(tab, "#chance").is_near(sum - counted_twice, 0.3)
+  expect tab.texts(css(".outlook small"))
+    == ["Overlaps cost {((counted_twice * 10.0).floor() / 10.0).to_fixed(1)} points."]
+}
+
+test "a boat's box over the shoals is explained, and counts for nothing" {
+  tab = open_tab("/")
+  tab.click("Send the lifeboat")
+  enter(tab, "Length (nm)", "40")
+  expect tab.has_text(role(:alert), "run aground")
+  expect tab.count(css(".box.refused")) == 1 and tab.count(css(".tracks")) == 0
+  expect tab.texts(css("#chance")) == ["0.0%"]
+}
+
+test "a size that makes no sense leaves the box alone" {
+  tab = open_tab("/")
+  tab.click("Send the plane")
+  before = points_in(tab, ".outline", "d")
+  for typed in ["", "0", "61", "wide"] {
+    enter(tab, "Width (nm)", typed)
+    expect points_in(tab, ".outline", "d") == before
+  }
+}
+
+test "recalling a craft takes its box and its chance away" {
+  tab = open_tab("/")
+  tab.click("Send the cutter")
+  tab.click("Recall the cutter")
+  expect tab.count(css(".box")) == 0 and tab.texts(css("#chance")) == ["0.0%"]
+}

@@ -1,0 +1,45 @@
+// The working behind one craft's chance, from its endurance to its tracks to its odds.
+import ../desk
+import ../rules/cloud
+import ../rules/plan
+import ../rules/sortie { Sortie, Timing }
+import ../words
+
+pub view Figures(sortie: Sortie) {
+  live sweep = plan.sweep(sortie, desk.scenario)
+
+  <Endurance timing={sortie.timing()}/>
+  <p class="spacing">
+    if sortie.is_at_tightest() { "Room for only " } else { "Time for " }
+    <b>"{sortie.tracks.with_noun("track", "tracks")}, spaced {sortie.spacing().to_fixed(2)} nm"</b>
+    ". Its lookouts sweep {sortie.craft.sweep_width(desk.scenario).to_fixed(2)} nm in this weather."
+  </p>
+  <dl class="product">
+    <div>
+      <dt>"Raft in box"</dt>
+      <dd>{words.percent(cloud.containment(desk.spots, @sweep.footprint))}</dd>
+    </div>
+    <div><dt>"Seen if there"</dt><dd>{words.percent(@sweep.detection)}</dd></div>
+    <div>
+      <dt>"Success"</dt>
+      <dd>{words.percent(cloud.chance_of_success(desk.spots, [@sweep]))}</dd>
+    </div>
+  </dl>
+}
+
+view Endurance(timing: Timing) {
+  <div class="endurance">
+    <div class="bar" aria-hidden="true">
+      <i class="trip" style.flex-grow={timing.out}></i>
+      <i style.flex-grow={timing.searching}></i>
+      <i class="trip" style.flex-grow={timing.home}></i>
+      <i class="spare" style.flex-grow={timing.spare}></i>
+    </div>
+    <ul>
+      <li>"Out {words.duration(timing.out)}"</li>
+      <li>"Search {words.duration(timing.searching)}"</li>
+      <li>"Home {words.duration(timing.home)}"</li>
+      <li>"Spare {words.duration(timing.spare)}"</li>
+    </ul>
+  </div>
+}

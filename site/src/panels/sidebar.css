@@ -1,0 +1,7 @@
+aside { display: flex; flex-direction: column; width: 400px; border-left: 1px solid var(--border) }
+
+.pane { flex: 1; min-height: 0; margin: 0; padding: 12px; overflow-y: auto }
+
+.fleet { display: grid; gap: 6px; margin: 0; padding: 0; list-style: none }
+
+footer { display: grid; gap: 8px; padding: 12px; border-top: 1px solid var(--border); background: var(--card) }
