@@ -6,7 +6,13 @@ import ./rules/plan
 import ./rules/presets { presets }
 import ./rules/search_box { SearchBox }
 
-pub var current = Exercise { scenario: presets[0].scenario }
+var kept = Exercise { scenario: presets[0].scenario }
+
+// What the exercise would become if the drag that's under way ended now.
+var trial: Exercise? = none
+
+pub live is_trying = @trial is not none
+pub live current = @trial else @kept
 
 // The craft whose box has handles, and whose figures are open.
 pub var selected: Craft? = none
@@ -26,9 +32,30 @@ pub live chance = cloud.chance_of_success(@spots, @sweeps)
 
 pub fn select(craft: Craft?) { @selected = craft }
 
-pub fn set_box(craft: Craft, box: SearchBox) {
-  @current.plan[craft] = box
+// Every change ends here.
+fn keep(take next: Exercise) {
+  @kept = next
+  @trial = none
+}
+
+pub fn keep_trial() { keep(@current) }
+
+pub fn drop_trial() { @trial = none }
+
+pub fn try_box(craft: Craft, box: SearchBox) {
+  var next = @kept
+  next.plan[craft] = box
+  @trial = next
   @selected = craft
 }
 
-pub fn recall(craft: Craft) { _ = @current.plan.swap_remove(craft) }
+pub fn set_box(craft: Craft, box: SearchBox) {
+  try_box(craft, box)
+  keep_trial()
+}
+
+pub fn recall(craft: Craft) {
+  var next = @kept
+  _ = next.plan.swap_remove(craft)
+  keep(next)
+}

@@ -1,5 +1,5 @@
 // Steps and questions that the page tests share.
-import test_tabs { BrowserTab, css }
+import test_tabs { BrowserTab, css, open_tab }
 import vectors { vec2 }
 import ./rules/sea { Point }
 
@@ -31,4 +31,29 @@ pub fn enter(tab: BrowserTab, field: Str, text: Str) {
 
 pub fn percent_in(tab: BrowserTab, selector: Str) -> F64 {
   tab.texts(css(selector))[0].replace("%", "").to_float() else panic("that isn't a percentage")
+}
+
+// Presses at one point of the sea and moves to another, without letting go.
+pub fn begin_drag(tab: BrowserTab, from: (F64, F64), to: (F64, F64)) {
+  point_at(tab, from.0, from.1)
+  tab.pointer_down()
+  point_at(tab, to.0, to.1)
+}
+
+pub fn drag(tab: BrowserTab, from: (F64, F64), to: (F64, F64)) {
+  begin_drag(tab, from, to)
+  tab.pointer_up()
+}
+
+// The first exercise, with the helicopter's box from 0.3 to 8.3 east and from 2.4 to 10.4 north.
+pub fn open_with_helicopter() -> BrowserTab {
+  tab = open_tab("/")
+  tab.click("Send the helicopter")
+  tab
+}
+
+// Whether the first corner of the helicopter's box, which starts at the north-west, is drawn here.
+// A pointer is only good to a pixel, which is about a tenth of a mile.
+pub fn has_corner_at(tab: BrowserTab, east: F64, north: F64) -> Bool {
+  (points_in(tab, ".box.helicopter .outline", "d")[0] - vec2(east, north)).length() < 0.15
 }

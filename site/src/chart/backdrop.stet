@@ -58,11 +58,17 @@ pub table icon_of(craft: Craft) -> Drawing {
   :lifeboat   => icons.life_buoy
 }
 
+pub view Badge(craft: Craft) {
+  <g class="craft-badge">
+    <circle r="12"/>
+    <g transform="translate(-8 -8)"><Icon name={icon_of(craft)} width="16" height="16"/></g>
+  </g>
+}
+
 pub view Bases() {
   for craft in Craft.all {
     <g class="base {craft.name}" transform={paths.translate(camera.to_screen(craft.base()))}>
-      <circle r="13"/>
-      <g transform="translate(-8 -8)"><Icon name={icon_of(craft)} width="16" height="16"/></g>
+      <Badge craft={craft}/>
       <text y="28">{craft.base_name()}</text>
     </g>
   }

@@ -1,6 +1,6 @@
 .box path { vector-effect: non-scaling-stroke; stroke: var(--craft); stroke-linejoin: round }
 
-.outline { fill: var(--craft); fill-opacity: 0.05; stroke-width: 1.25 }
+.outline { fill: var(--craft); fill-opacity: 0.05; stroke-width: 1.25; cursor: move }
 .tracks, .transit { fill: none; pointer-events: none }
 .tracks { opacity: 0.4 }
 .transit { stroke-dasharray: 3 5; opacity: 0.3 }

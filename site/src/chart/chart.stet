@@ -7,6 +7,7 @@ import ./backdrop
 import ./box_layer
 import ./camera
 import ./cloud_layer
+import ./handles { Handles }
 import ./legend { Legend }
 import ./pointer
 
@@ -36,6 +37,7 @@ pub view Chart() {
       </g>
       <backdrop.Bases/>
       <cloud_layer.LastPosition/>
+      <Handles/>
     </svg>
     <ZoomButtons/>
     <Legend/>

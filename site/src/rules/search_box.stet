@@ -41,6 +41,14 @@ pub fn SearchBox.center(self) -> Point { vec2(@east, @north) }
 
 pub fn SearchBox.area(self) -> F64 { @length * @width }
 
+pub fn SearchBox.moved_by(self, offset: Point) -> SearchBox {
+  SearchBox(@center() + offset, @length, @width, @heading)
+}
+
+pub fn SearchBox.turned_by(self, degrees: Int) -> SearchBox {
+  SearchBox(@center(), @length, @width, @heading + degrees)
+}
+
 // The point that's so far ahead of the center, and so far to starboard of it.
 pub fn SearchBox.point_at(self, ahead: F64, across: F64) -> Point {
   forward = sea.toward(F64(@heading))

@@ -1,0 +1,55 @@
+import test_tabs { css }
+
+import ../helpers {
+  begin_drag, chart, drag, has_corner_at, open_with_helicopter, pixel_of, point_at,
+}
+
+with test_tabs
+
+test "a box that's dragged off the cloud has no chance, even before it's dropped" {
+  tab = open_with_helicopter()
+  begin_drag(tab, (3.0, 5.0), (-17.0, 0.0))
+  expect tab.texts(css("#chance")) == ["0.0%"]
+  tab.pointer_up()
+  point_at(tab, 0.0, 0.0)
+  expect has_corner_at(tab, -19.7, 5.4)
+}
+
+test "a corner resizes a box" {
+  tab = open_with_helicopter()
+  drag(tab, (8.3, 2.4), (14.3, 0.4))
+  expect (tab.value("Length (nm)"), tab.value("Width (nm)")) == ("10", "14")
+  expect has_corner_at(tab, 0.3, 10.4)
+}
+
+test "the knob turns a box" {
+  tab = open_with_helicopter()
+  tab.hover(css(".knob"))
+  tab.pointer_down()
+  point_at(tab, 30.0, 6.4)
+  tab.pointer_up()
+  expect has_corner_at(tab, 8.3, 10.4)
+}
+
+test "a tap on the water puts the handles away, and one on a box brings them back" {
+  tab = open_with_helicopter()
+  drag(tab, (-20.0, 0.0), (-20.0, 0.0))
+  expect tab.count(css(".corner")) == 0
+  drag(tab, (3.0, 5.0), (3.0, 5.0))
+  expect tab.count(css(".corner")) == 4 and has_corner_at(tab, 0.3, 10.4)
+}
+
+test "a touch that's canceled, or joined by a second finger, puts the box back" {
+  tab = open_with_helicopter()
+  start = pixel_of(tab, 4.3, 6.4)
+  tab.finger_down(chart, start.x, start.y)
+  tab.finger_move(chart, start.x + 80.0, start.y)
+  expect not has_corner_at(tab, 0.3, 10.4)
+  if each(true, false) {
+    tab.cancel_touch()
+  } else {
+    tab.finger_down(chart, 99.0, 300.0, finger: 2)
+  }
+
+  expect has_corner_at(tab, 0.3, 10.4)
+}
