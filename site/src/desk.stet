@@ -4,6 +4,7 @@ import ./rules/craft { Craft }
 import ./rules/exercise { Exercise }
 import ./rules/plan
 import ./rules/presets { presets }
+import ./rules/scenario { Scenario }
 import ./rules/search_box { SearchBox }
 
 var kept = Exercise { scenario: presets[0].scenario }
@@ -29,6 +30,10 @@ pub live clouds = exercise.clouds(@scenario, @empty_searches, @wakes)
 pub live spots = exercise.drifted(@clouds[@empty_searches.size], @wakes, F64(@hour))
 pub live sweeps = plan.sweeps(@current.plan, @scenario)
 pub live chance = cloud.chance_of_success(@spots, @sweeps)
+
+pub live is_over = @current.stage != :planning
+live searches_made = @current.searches_made()
+pub live log = exercise.log(@scenario, @searches_made, @wakes)
 
 pub fn select(craft: Craft?) { @selected = craft }
 
@@ -59,3 +64,11 @@ pub fn recall(craft: Craft) {
   _ = next.plan.swap_remove(craft)
   keep(next)
 }
+
+pub fn mark_empty() {
+  var next = @kept
+  next.mark_empty()
+  keep(next)
+}
+
+pub fn begin(chosen: Scenario) { keep(Exercise { scenario: chosen }) }

@@ -9,3 +9,11 @@
 .selected .tracks, .selected .transit { opacity: 0.75 }
 
 .refused .outline { fill: #ff5c5c; fill-opacity: 0.2; stroke-dasharray: 6 5 }
+
+.searched {
+  vector-effect: non-scaling-stroke;
+  fill: none;
+  stroke: var(--chart-ink);
+  stroke-dasharray: 2 3;
+  stroke-opacity: 0.45;
+}

@@ -33,6 +33,7 @@ pub view Chart() {
       <g transform={camera.transform}>
         <cloud_layer.Shading/>
         <cloud_layer.Dots/>
+        <box_layer.Searched/>
         <box_layer.Boxes/>
       </g>
       <backdrop.Bases/>

@@ -1,6 +1,8 @@
 // The cloud, and the last position that it drifted from.
 import ../desk
+import ../rules/cloud { Spot }
 import ../rules/density { Density }
+import ../rules/sea { Point }
 import ./camera
 import ./paths
 
@@ -15,10 +17,27 @@ pub view Shading() {
   }
 }
 
-pub view Dots() {
-  live dots = paths.dots(desk.spots.map(spot => spot.position))
+const band_count = 5
 
-  <path class="dots" d={@dots} stroke-width={2.2 / camera.place.scale}/>
+// The spots' positions, sorted into bands by how their weight compares with the heaviest.
+fn bands(spots: [Spot]) -> Map<Int, List<Point>> {
+  var found = Map<Int, List<Point>>()
+  heaviest = spots.map(spot => spot.weight).max() else return found
+  for spot in spots {
+    found.get_or_insert((spot.weight * band_count).ceil_div(heaviest), []).push(spot.position)
+  }
+
+  found
+}
+
+pub view Dots() {
+  live drawn = bands(desk.spots).map((band, points) => (band, paths.dots(points)))
+
+  <g stroke-width={(camera.place.scale / 7.0).clamp(1.4, 3.2) / camera.place.scale}>
+    for (band, dots) in @drawn key band {
+      <path class="dots band-{band}" d={dots} stroke-opacity={F64(band) / F64(band_count)}/>
+    }
+  </g>
 }
 
 pub view LastPosition() {

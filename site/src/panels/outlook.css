@@ -2,3 +2,6 @@
 .outlook small { display: block; color: var(--muted-foreground) }
 
 #chance { color: var(--cloud); font-size: 34px; line-height: 1; font-variant-numeric: tabular-nums }
+
+.actions { display: flex; gap: 8px }
+.actions button { flex: 1 }

@@ -1,4 +1,4 @@
-// The whole plan's chance.
+// The whole plan's chance, and the buttons that carry it out.
 import ../desk
 import ../rules/cloud
 import ../words
@@ -21,5 +21,14 @@ pub view Outlook() {
       </small>
     </div>
     <strong id="chance">{words.percent(desk.chance)}</strong>
+  </div>
+  <div class="actions">
+    <button
+      data-tip="Suppose that nothing is seen, and reweight the cloud"
+      disabled={desk.sweeps.is_empty()}
+      on.click={desk.mark_empty()}
+    >
+      "Mark as empty"
+    </button>
   </div>
 }

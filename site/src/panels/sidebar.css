@@ -1,6 +1,18 @@
 aside { display: flex; flex-direction: column; width: 400px; border-left: 1px solid var(--border) }
 
-.pane { flex: 1; min-height: 0; margin: 0; padding: 12px; overflow-y: auto }
+.tabs { flex: none; margin: 0; padding: 0 16px }
+
+.pane {
+  display: grid;
+  flex: 1;
+  grid-auto-rows: max-content;
+  grid-template-columns: minmax(0, 1fr);
+  gap: 12px;
+  min-height: 0;
+  margin: 0;
+  padding: 12px;
+  overflow-y: auto;
+}
 
 .fleet { display: grid; gap: 6px; margin: 0; padding: 0; list-style: none }
 

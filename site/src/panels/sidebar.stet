@@ -1,12 +1,40 @@
 // The column beside the chart.
+import widgets/tabs
+import ../desk
 import ../rules/craft { Craft }
 import ./craft_card { CraftCard }
+import ./debrief { Debrief }
 import ./outlook { Outlook }
+import ./search_log { SearchLog }
+
+table Pane | label: Str {
+  plan     | "Plan"
+  log      | "Log"
+}
 
 pub view Sidebar() {
+  var pane = Pane.plan
+
   <aside>
-    <div class="pane"><Fleet/></div>
-    <footer><Outlook/></footer>
+    <tabs.Tabs
+      id="panes"
+      class="tabs"
+      aria-label="Panes"
+      items={Pane.all}
+      selected={@pane}
+      on.select={@pane = value}
+    >
+      view label(tab) { {tab.label} }
+    </tabs.Tabs>
+    <tabs.Panel id="panes" class="pane">
+      match @pane {
+        :plan => if desk.is_over { <SearchLog/> } else { <Fleet/> }
+        :log => <SearchLog/>
+      }
+    </tabs.Panel>
+    <footer tabindex="-1">
+      if desk.is_over { <Debrief/> } else { <Outlook/> }
+    </footer>
   </aside>
 }
 

@@ -1,5 +1,6 @@
 // An exercise, from the alarm to the debrief. It holds only what the trainee decided, and the cloud
 // and the log are worked out from that.
+import fields
 import json { Json }
 import ./chance { Chance }
 import ./cloud { Spot }
@@ -71,6 +72,8 @@ pub fn drifted(spots: [Spot], wakes: [Wake], hours: F64) -> List<Spot> {
 }
 
 pub data LogEntry { number: Int, hour: Int, area: F64, chance: Chance, chance_so_far: Chance }
+
+pub LogEntry is fields.Fields
 
 // A line for each search that has been made.
 pub fn log(scenario: Scenario, searches: [Plan], wakes: [Wake]) -> List<LogEntry> {

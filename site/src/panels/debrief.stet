@@ -1,0 +1,17 @@
+// How the exercise ended.
+import ../desk
+import ../words
+
+pub view Debrief() {
+  live chance = desk.log.last()?.chance_so_far else 0
+
+  <div class="debrief stack" role="status">
+    <h2>"The search is called off"</h2>
+    <p>
+      "In {desk.log.size.with_noun("search", "searches")}, you gave the crew a "
+      <b>{words.percent(@chance)}</b>
+      " chance of being found. That's the figure to beat, since the rest is luck."
+    </p>
+  </div>
+  <button class="primary" on.click={desk.begin(desk.scenario)}>"Try this scenario again"</button>
+}

@@ -1,0 +1,53 @@
+import test_tabs { css, open_tab }
+import ../helpers { drag, enter, open_with_helicopter, percent_in, points_in }
+
+with test_tabs
+
+test "a search can't be marked as empty unless some craft can make it" {
+  tab = open_tab("/")
+  expect tab.is_disabled("Mark as empty")
+  tab.click("Send the lifeboat")
+  expect tab.is_enabled("Mark as empty")
+  enter(tab, "Length (nm)", "40")
+  expect tab.is_disabled("Mark as empty")
+  tab.click("Log")
+  expect tab.is_visible("No search has been made yet.")
+}
+
+test "an empty search fades just the points that were in its box" {
+  tab = open_with_helicopter()
+  inside = percent_in(tab, ".product div:first-child dd")
+  tab.double_click("Mark as empty")
+
+  // The helicopter would miss a raft 16.5% of the time, which is in the faintest fifth.
+  faded = points_in(tab, ".dots.band-1", "d").size
+  expect (F64(faded) / 20.0).is_near(inside, 0.1)
+  expect points_in(tab, ".dots.band-5", "d").size == 2000 - faded
+  expect tab.count(css(".box")) == 0 and tab.count(css(".searched")) == 1
+}
+
+test "the log has each search's own chance, and their chance together" {
+  tab = open_with_helicopter()
+  tab.click("Mark as empty")
+  tab.click("Send the plane")
+  enter(tab, "Width (nm)", "20")
+  second = percent_in(tab, "#chance")
+  tab.click("Mark as empty")
+  tab.click("Log")
+  expect tab.texts(css("tbody td"))[..9]
+    == ["1", "12", "64", "17.6%", "17.6%", "2", "18", "160", "{second.to_fixed(1)}%"]
+  expect percent_in(tab, "tbody tr:last-child td:last-child").is_near(17.6 + 0.824 * second, 0.2)
+}
+
+test "five empty searches end the exercise, and it can be tried again" {
+  tab = open_tab("/")
+  for _ in 0..5 {
+    tab.click("Send the plane")
+    tab.click("Mark as empty")
+  }
+
+  expect tab.is_visible("The search is called off") and not tab.is_visible("Send the plane")
+  expect percent_in(tab, ".debrief b") == percent_in(tab, "tbody tr:last-child td:last-child")
+  tab.click("Try this scenario again")
+  expect tab.is_visible("Send the plane") and tab.count(css(".dots")) == 1
+}
