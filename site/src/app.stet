@@ -1,6 +1,9 @@
 import widgets/tooltips
 import ./chart/chart { Chart }
+import ./desk
 import ./panels/sidebar { Sidebar }
+
+task show_the_drift { desk.replay(0.0) }
 
 view Page() {
   <div class="app dark">

@@ -1,4 +1,5 @@
 // The exercise that's on the trainee's desk, all that follows from it, and the ways to change it.
+import ./playback
 import ./rules/cloud
 import ./rules/craft { Craft }
 import ./rules/exercise { Exercise }
@@ -35,12 +36,24 @@ pub live is_over = @current.stage != :planning
 live searches_made = @current.searches_made()
 pub live log = exercise.log(@scenario, @searches_made, @wakes)
 
-pub fn select(craft: Craft?) { @selected = craft }
+// The cloud as it's drawn, which may be at an earlier hour, before some of the searches.
+pub live shows_present = playback.hours is none
+pub live shown_hours = playback.hours else F64(@hour)
+pub live shown_searches = min(@empty_searches.size, exercise.searches_due(@scenario, @shown_hours))
+pub live shown_spots = exercise.drifted(@clouds[@shown_searches], @wakes, @shown_hours)
+
+pub fn replay(from_hours: F64) { playback.play(from_hours, F64(@hour)) }
+
+pub fn select(craft: Craft?) {
+  @selected = craft
+  playback.rest_at(none)
+}
 
 // Every change ends here.
 fn keep(take next: Exercise) {
   @kept = next
   @trial = none
+  playback.rest_at(none)
 }
 
 pub fn keep_trial() { keep(@current) }
@@ -51,7 +64,7 @@ pub fn try_box(craft: Craft, box: SearchBox) {
   var next = @kept
   next.plan[craft] = box
   @trial = next
-  @selected = craft
+  select(craft)
 }
 
 pub fn set_box(craft: Craft, box: SearchBox) {
@@ -66,9 +79,14 @@ pub fn recall(craft: Craft) {
 }
 
 pub fn mark_empty() {
+  searched_at = F64(@hour)
   var next = @kept
   next.mark_empty()
   keep(next)
+  replay(searched_at)
 }
 
-pub fn begin(chosen: Scenario) { keep(Exercise { scenario: chosen }) }
+pub fn begin(chosen: Scenario) {
+  keep(Exercise { scenario: chosen })
+  replay(0.0)
+}

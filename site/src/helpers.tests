@@ -1,9 +1,17 @@
 // Steps and questions that the page tests share.
-import test_tabs { BrowserTab, css, open_tab }
+import test_tabs { BrowserTab, css, open_blank_tab }
 import vectors { vec2 }
 import ./rules/sea { Point }
 
 pub const chart = css("#chart")
+
+// The page as it is for someone who asks for no animation, so that there's nothing to wait for.
+pub fn open_chart(address: Str = "/") -> BrowserTab {
+  tab = open_blank_tab()
+  tab.set_reduced_motion(true)
+  tab.visit(address)
+  tab
+}
 
 // The pairs of numbers in an attribute, such as a path's `d` or a `transform`.
 pub fn points_in(tab: BrowserTab, selector: Str, attribute: Str) -> List<Point> {
@@ -47,7 +55,7 @@ pub fn drag(tab: BrowserTab, from: (F64, F64), to: (F64, F64)) {
 
 // The first exercise, with the helicopter's box from 0.3 to 8.3 east and from 2.4 to 10.4 north.
 pub fn open_with_helicopter() -> BrowserTab {
-  tab = open_tab("/")
+  tab = open_chart()
   tab.click("Send the helicopter")
   tab
 }
@@ -56,4 +64,12 @@ pub fn open_with_helicopter() -> BrowserTab {
 // A pointer is only good to a pixel, which is about a tenth of a mile.
 pub fn has_corner_at(tab: BrowserTab, east: F64, north: F64) -> Bool {
   (points_in(tab, ".box.helicopter .outline", "d")[0] - vec2(east, north)).length() < 0.15
+}
+
+// Whether the whole of an unsearched cloud is drawn, with its middle here.
+pub fn has_cloud_at(tab: BrowserTab, east: F64, north: F64) -> Bool {
+  dots = points_in(tab, ".dots", "d")
+  dots.size == 2000
+    and (dots.sum(dot => dot.x) / 2000.0).is_near(east, 0.3)
+    and (dots.sum(dot => dot.y) / 2000.0).is_near(north, 0.3)
 }

@@ -14,7 +14,7 @@ pub view Boxes() {
 
 // The outlines of the searches that found nothing.
 pub view Searched() {
-  for i, search in desk.empty_searches key i {
+  for i, search in desk.empty_searches[..desk.shown_searches] key i {
     for sortie in plan.sorties(search) key sortie.craft {
       <path class="searched" d={paths.polygon(sortie.box.corners())}/>
     }

@@ -21,7 +21,9 @@ pub type Framing = automatic | cloud | everything | fixed(Placement)
 var framing = Framing.automatic
 pub var size = vec2(900.0, 700.0)
 
-live cloud_points = desk.spots.map(spot => spot.position)
+// The view waits for the cloud at the first search, and from then on it drifts along with it.
+live framed_hours = max(desk.shown_hours, F64(desk.scenario.hours_adrift))
+live cloud_points = desk.wakes.map(wake => wake.at(@framed_hours))
 
 live all_points =
   @cloud_points + Craft.all.map(craft => craft.base()) + [desk.scenario.last_position()]

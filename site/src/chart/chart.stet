@@ -2,6 +2,7 @@
 import browser
 import icons
 import extra/gestures
+import ../desk
 import ../icon_button { IconButton }
 import ./backdrop
 import ./box_layer
@@ -10,6 +11,7 @@ import ./cloud_layer
 import ./handles { Handles }
 import ./legend { Legend }
 import ./pointer
+import ./timeline { Timeline }
 
 fn watch_size(element: HTMLElement) {
   ResizeObserver(_ => camera.resize(F64(element.client_width), F64(element.client_height)))
@@ -34,14 +36,15 @@ pub view Chart() {
         <cloud_layer.Shading/>
         <cloud_layer.Dots/>
         <box_layer.Searched/>
-        <box_layer.Boxes/>
+        if desk.shows_present { <box_layer.Boxes/> }
       </g>
       <backdrop.Bases/>
       <cloud_layer.LastPosition/>
-      <Handles/>
+      if handles.are_shown { <Handles/> }
     </svg>
     <ZoomButtons/>
     <Legend/>
+    <Timeline/>
   </section>
 }
 

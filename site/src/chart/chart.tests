@@ -1,17 +1,17 @@
-import test_tabs { css, open_tab }
+import test_tabs { css }
 import vectors { vec2 }
-import ../helpers { chart, pixel_of, point_at, points_in }
+import ../helpers { chart, has_cloud_at, open_chart, pixel_of, point_at, points_in }
 
 with test_tabs
 
 test "the last position is marked where the scenario puts it" {
-  tab = open_tab("/")
+  tab = open_chart()
   marked = points_in(tab, ".last-position", "transform")[0]
   expect (marked - pixel_of(tab, -6.0, 9.0)).length() < 0.1
 }
 
 test "dragging the water pans the chart, and a button brings it back" {
-  tab = open_tab("/")
+  tab = open_chart()
   start = pixel_of(tab, -20.0, 0.0)
   point_at(tab, -20.0, 0.0)
   tab.pointer_down()
@@ -23,7 +23,7 @@ test "dragging the water pans the chart, and a button brings it back" {
 }
 
 test "zooming in makes a mile half as long again" {
-  tab = open_tab("/")
+  tab = open_chart()
   before = points_in(tab, "#sea", "transform")[1].x
   tab.click("Zoom in")
   expect points_in(tab, "#sea", "transform")[1].x.is_near(before * 1.5, 1e-9)
@@ -31,13 +31,10 @@ test "zooming in makes a mile half as long again" {
 
 test "the cloud is drawn where 12 hours of wind and current have taken it" {
   // The current goes 9.6 miles on 100°, and the leeway 6.4 miles on 128°.
-  dots = points_in(open_tab("/"), ".dots", "d")
-  expect dots.size == 2000
-  expect (dots.sum(dot => dot.x) / 2000.0).is_near(8.5, 0.3)
-  expect (dots.sum(dot => dot.y) / 2000.0).is_near(3.4, 0.3)
+  expect has_cloud_at(open_chart(), 8.5, 3.4)
 }
 
 test "the legend gives the wind as it has veered by the time of the search" {
-  expect open_tab("/").texts(css(".legend li"))
+  expect open_chart().texts(css(".legend li"))
     == ["Wind 18 kn from 326°", "Current 0.8 kn to 100°", "Likeliest 50% 80% 95%"]
 }

@@ -9,10 +9,10 @@ import ./paths
 pub const shaded_percents = [50, 80, 95]
 
 pub view Shading() {
-  live smooth = Density(desk.spots)
+  live smooth = Density(desk.shown_spots)
 
   for percent in shaded_percents {
-    tiles = @smooth.likeliest(F64(percent) / 100.0, desk.spots)
+    tiles = @smooth.likeliest(F64(percent) / 100.0, desk.shown_spots)
     <path class="shading holds-{percent}" d={tiles.map(tile => paths.polygon(tile)).join("")}/>
   }
 }
@@ -31,7 +31,7 @@ fn bands(spots: [Spot]) -> Map<Int, List<Point>> {
 }
 
 pub view Dots() {
-  live drawn = bands(desk.spots).map((band, points) => (band, paths.dots(points)))
+  live drawn = bands(desk.shown_spots).map((band, points) => (band, paths.dots(points)))
 
   <g stroke-width={(camera.place.scale / 7.0).clamp(1.4, 3.2) / camera.place.scale}>
     for (band, dots) in @drawn key band {

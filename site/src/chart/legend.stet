@@ -6,7 +6,7 @@ import ./cloud_layer { shaded_percents }
 
 pub view Legend() {
   live scenario = desk.scenario
-  live wind_from = @scenario.wind_from_after(F64(desk.hour)).round().to_int_clamped()
+  live wind_from = @scenario.wind_from_after(desk.shown_hours).round().to_int_clamped()
 
   <ul class="legend">
     <li>

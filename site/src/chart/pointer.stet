@@ -22,7 +22,7 @@ pub fn press(event: PointerEvent) {
 
   // A second finger turns a drag into a pinch.
   let_go()
-  if @pointers.count() == 1 { pick_up(event) }
+  if @pointers.count() == 1 and handles.are_shown { pick_up(event) }
 }
 
 fn pick_up(event: PointerEvent) {

@@ -1,6 +1,6 @@
-import test_tabs { BrowserTab, css, open_tab, role }
+import test_tabs { BrowserTab, css, role }
 import vectors { vec2 }
-import ../helpers { enter, percent_in, points_in }
+import ../helpers { open_chart, enter, percent_in, points_in }
 import ../rules/bounds { Bounds }
 import ../rules/sea { Point }
 
@@ -13,7 +13,7 @@ fn is_inside(corners: [Point], dot: Point) -> Bool {
 }
 
 test "a craft's figures agree with those worked out by hand from the chart" {
-  tab = open_tab("/")
+  tab = open_chart()
   tab.click("Send the helicopter")
   corners = points_in(tab, ".box.helicopter .outline", "d")
   expect corners == [vec2(0.3, 10.4), vec2(8.3, 10.4), vec2(8.3, 2.4), vec2(0.3, 2.4)]
@@ -33,7 +33,7 @@ test "a craft's figures agree with those worked out by hand from the chart" {
 }
 
 test "the route that's drawn for each craft is within its range" {
-  tab = open_tab("/")
+  tab = open_chart()
   for (name, range) in [
     ("helicopter", 225.0), ("plane", 375.0), ("cutter", 108.0), ("lifeboat", 110.0),
   ] {
@@ -51,7 +51,7 @@ test "the route that's drawn for each craft is within its range" {
 }
 
 test "two boxes that overlap are worth less than their sum" {
-  tab = open_tab("/")
+  tab = open_chart()
   tab.click("Send the helicopter")
   tab.click("Send the plane")
   expect tab.has_text(css(".spacing"), "Room for only 16 tracks")
@@ -67,7 +67,7 @@ test "two boxes that overlap are worth less than their sum" {
 }
 
 test "a boat's box over the shoals is explained, and counts for nothing" {
-  tab = open_tab("/")
+  tab = open_chart()
   tab.click("Send the lifeboat")
   enter(tab, "Length (nm)", "40")
   expect tab.has_text(role(:alert), "run aground")
@@ -76,7 +76,7 @@ test "a boat's box over the shoals is explained, and counts for nothing" {
 }
 
 test "a size that makes no sense leaves the box alone" {
-  tab = open_tab("/")
+  tab = open_chart()
   tab.click("Send the plane")
   before = points_in(tab, ".outline", "d")
   for typed in ["", "0", "61", "wide"] {
@@ -86,7 +86,7 @@ test "a size that makes no sense leaves the box alone" {
 }
 
 test "recalling a craft takes its box and its chance away" {
-  tab = open_tab("/")
+  tab = open_chart()
   tab.click("Send the cutter")
   tab.click("Recall the cutter")
   expect tab.count(css(".box")) == 0 and tab.texts(css("#chance")) == ["0.0%"]

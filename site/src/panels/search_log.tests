@@ -1,10 +1,10 @@
-import test_tabs { css, open_tab }
-import ../helpers { drag, enter, open_with_helicopter, percent_in, points_in }
+import test_tabs { css }
+import ../helpers { open_chart, drag, enter, open_with_helicopter, percent_in, points_in }
 
 with test_tabs
 
 test "a search can't be marked as empty unless some craft can make it" {
-  tab = open_tab("/")
+  tab = open_chart()
   expect tab.is_disabled("Mark as empty")
   tab.click("Send the lifeboat")
   expect tab.is_enabled("Mark as empty")
@@ -40,7 +40,7 @@ test "the log has each search's own chance, and their chance together" {
 }
 
 test "five empty searches end the exercise, and it can be tried again" {
-  tab = open_tab("/")
+  tab = open_chart()
   for _ in 0..5 {
     tab.click("Send the plane")
     tab.click("Mark as empty")

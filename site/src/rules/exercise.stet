@@ -33,6 +33,11 @@ pub fn hour_of(scenario: Scenario, index: Size) -> Int {
   scenario.hours_adrift + index * hours_between_searches
 }
 
+// How many searches' hours have come by this time.
+pub fn searches_due(scenario: Scenario, hours: F64) -> Int {
+  List.filled_by(most_searches, index => hour_of(scenario, index)).count(due => F64(due) <= hours)
+}
+
 pub fn wakes_for(scenario: Scenario) -> List<Wake> {
   drift.wakes(scenario, hour_of(scenario, most_searches))
 }

@@ -1,0 +1,20 @@
+.timeline {
+  position: absolute;
+  bottom: 12px;
+  left: 12px;
+  display: grid;
+  grid-template-columns: auto minmax(0, 1fr);
+  align-items: center;
+  gap: 0 8px;
+  width: 280px;
+  padding: 6px 12px 6px 6px;
+  border: 1px solid var(--border);
+  border-radius: var(--radius);
+  background: var(--glass);
+}
+
+.timeline :global(button) { grid-row: span 2 }
+
+p { display: flex; justify-content: space-between; margin: 0; font-size: 13px }
+span { color: var(--chart-ink) }
+input { width: 100%; height: 20px; min-height: 0; margin: 0 }

@@ -1,0 +1,32 @@
+// Lets the chart show an earlier hour than the one that's being planned for.
+
+// This is none while the chart shows the present.
+pub var hours: F64? = none
+
+pub fn is_motion_reduced() -> Bool { Window.matches_media("(prefers-reduced-motion: reduce)") }
+
+// Rests on the first hour for a moment, so that it can be taken in, and then runs to the present.
+pub action play(from: F64, present: F64) {
+  restart if running
+
+  if not is_motion_reduced() {
+    @hours = from
+    await sleep(900ms)
+    start = await Window.next_frame()
+    length_ms = 1000.0 + 100.0 * (present - from)
+    loop {
+      now = await Window.next_frame()
+      progress = (now - start) / length_ms
+      if progress >= 1.0 { break }
+      eased = progress * progress * (3.0 - 2.0 * progress)
+      @hours = from + (present - from) * eased
+    }
+  }
+
+  @hours = none
+}
+
+pub fn rest_at(wanted: F64?) {
+  play.stop()
+  @hours = wanted
+}
