@@ -78,6 +78,16 @@ pub fn recall(craft: Craft) {
   keep(next)
 }
 
+pub fn try_scenario(changed: Scenario) {
+  @trial = Exercise { scenario: changed, plan: @kept.plan }
+  playback.rest_at(none)
+}
+
+pub fn set_scenario(changed: Scenario) {
+  try_scenario(changed)
+  keep_trial()
+}
+
 pub fn mark_empty() {
   searched_at = F64(@hour)
   var next = @kept

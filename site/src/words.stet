@@ -29,3 +29,10 @@ pub fn duration(minutes: Int) -> Text {
 }
 
 expect [59, 60, 125].map(duration) == ["59 min", "1 h", "2 h 05"]
+
+pub fn wind_shift(degrees_an_hour: Int) -> Text {
+  if degrees_an_hour == 0 { return "steady" }
+  "{if degrees_an_hour > 0 { "veers" } else { "backs" }} {degrees_an_hour.abs()}°/h"
+}
+
+expect [3, -2].map(wind_shift) == ["veers 3°/h", "backs 2°/h"]

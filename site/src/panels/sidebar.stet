@@ -2,12 +2,14 @@
 import widgets/tabs
 import ../desk
 import ../rules/craft { Craft }
+import ./briefing { Briefing, Story }
 import ./craft_card { CraftCard }
 import ./debrief { Debrief }
 import ./outlook { Outlook }
 import ./search_log { SearchLog }
 
 table Pane | label: Str {
+  scenario | "Scenario"
   plan     | "Plan"
   log      | "Log"
 }
@@ -27,7 +29,9 @@ pub view Sidebar() {
       view label(tab) { {tab.label} }
     </tabs.Tabs>
     <tabs.Panel id="panes" class="pane">
+      <Story/>
       match @pane {
+        :scenario => <Briefing/>
         :plan => if desk.is_over { <SearchLog/> } else { <Fleet/> }
         :log => <SearchLog/>
       }
