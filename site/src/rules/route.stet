@@ -96,3 +96,37 @@ pub fn Route.minutes(self) -> Int {
 
 // The route without its trips out and home.
 pub fn Route.pattern(self) -> [Waypoint] { @waypoints[1..@waypoints.size - 1] }
+
+// The part of the route that's behind the craft after so many minutes. It ends where the craft is.
+pub fn Route.traveled(self, minutes: F64) -> List<Point> {
+  var miles_left = minutes / 60.0 * F64(@limits.knots)
+  var points: List<Point> = [@limits.base.point()]
+  for i in 1..@waypoints.size {
+    (from, to) = (@waypoints[i - 1].point(), @waypoints[i].point())
+    leg = (to - from).length()
+    if miles_left < leg { return points + [from.mix(to, miles_left / leg)] }
+    miles_left -= leg
+    points.push(to)
+  }
+
+  points
+}
+
+// How many minutes after leaving its base the craft's pattern passes closest to a point.
+pub fn Route.closest_approach(self, point: Point) -> F64 {
+  var miles = 0.0, passes = List<(F64, F64)>()
+  for i in 1..@waypoints.size - 1 {
+    from = @waypoints[i - 1].point()
+    leg = @waypoints[i].point() - from
+    direction = leg.normalize_or_zero()
+    along = (point - from).dot(direction).clamp(0.0, leg.length())
+    if i > 1 {
+      passes.push(((from + direction * along - point).length(), miles + along))
+    }
+
+    miles += leg.length()
+  }
+
+  (_, miles_out) = passes.min_by(((gap, _)) => gap) else return 0.0
+  miles_out / F64(@limits.knots) * 60.0
+}

@@ -23,3 +23,15 @@ test "a route that's a meter too long is refused" {
 test "a craft isn't sent where it could reach but not return from" {
   expect Route.through([at_miles(7.0, 0.0)], one_hour) is none
 }
+
+test "a craft moves along its route at its speed, and stops at its base" {
+  route = Route.through(triangle, one_hour) else panic("it should fit")
+  expect route.traveled(30.0) == [vec2(0.0, 0.0), vec2(3.0, 0.0), vec2(3.0, 3.0)]
+  expect route.traveled(500.0).last() == vec2(0.0, 0.0)
+}
+
+test "the closest approach is on the pattern, and not on the way there" {
+  route = Route.through(triangle, one_hour) else panic("it should fit")
+  expect route.closest_approach(vec2(4.0, 3.0)) == 30.0
+  expect route.closest_approach(vec2(1.0, 0.0)) == 15.0
+}
