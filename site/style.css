@@ -21,3 +21,6 @@
 .plane { --craft: #c9a6ff }
 .cutter { --craft: #6ee7a8 }
 .lifeboat { --craft: #ff8fae }
+
+/* Toasts lie over the chart, so that they never cover the buttons. */
+.toasts { --toasts-inset: 72px auto auto 44px }

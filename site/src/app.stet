@@ -1,3 +1,4 @@
+import widgets/toasts
 import widgets/tooltips
 import ./chart/chart { Chart }
 import ./desk
@@ -15,6 +16,7 @@ view Page() {
       <Chart/>
       <Sidebar/>
     </main>
+    <toasts.ToastList/>
     <tooltips.Tooltips/>
   </div>
 }

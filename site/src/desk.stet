@@ -96,6 +96,8 @@ pub fn mark_empty() {
   replay(searched_at)
 }
 
+pub fn mark_found(finder: Craft) { keep(Exercise { ..@kept, stage: :found(finder) }) }
+
 pub fn begin(chosen: Scenario) {
   keep(Exercise { scenario: chosen })
   replay(0.0)

@@ -4,12 +4,14 @@ import icons
 import extra/gestures
 import ../desk
 import ../icon_button { IconButton }
+import ../mission
 import ./backdrop
 import ./box_layer
 import ./camera
 import ./cloud_layer
 import ./handles { Handles }
 import ./legend { Legend }
+import ./mission_layer
 import ./pointer
 import ./timeline { Timeline }
 
@@ -41,6 +43,10 @@ pub view Chart() {
       <backdrop.Bases/>
       <cloud_layer.LastPosition/>
       if handles.are_shown { <Handles/> }
+      if desk.shows_present and mission.minutes is some(minutes) {
+        <mission_layer.UnderWay minutes={minutes}/>
+      }
+      if desk.is_over { <mission_layer.RealRaft/> }
     </svg>
     <ZoomButtons/>
     <Legend/>

@@ -1,6 +1,7 @@
 // The handles of the selected box, and the label on each box. They keep their size at any zoom.
 import icons { Icon }
 import ../desk
+import ../mission
 import ../rules/craft { Craft }
 import ../rules/grip { Grip }
 import ../rules/sea { Point }
@@ -11,7 +12,7 @@ import ./paths
 
 const knob_gap_pixels = 30.0
 
-pub live are_shown = desk.shows_present and not desk.is_over
+pub live are_shown = desk.shows_present and not desk.is_over and not mission.is_under_way
 
 fn knob_of(box: SearchBox) -> Point {
   box.point_at(box.length / 2.0 + knob_gap_pixels / camera.place.scale, 0.0)

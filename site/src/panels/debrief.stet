@@ -6,7 +6,13 @@ pub view Debrief() {
   live chance = desk.log.last()?.chance_so_far else 0
 
   <div class="debrief stack" role="status">
-    <h2>"The search is called off"</h2>
+    <h2>
+      if desk.current.stage is :found(finder) {
+        "The {finder.name} found the raft"
+      } else {
+        "The search is called off"
+      }
+    </h2>
     <p>
       "In {desk.log.size.with_noun("search", "searches")}, you gave the crew a "
       <b>{words.percent(@chance)}</b>

@@ -1,5 +1,6 @@
 // The whole plan's chance, and the buttons that carry it out.
 import ../desk
+import ../mission
 import ../rules/cloud
 import ../words
 
@@ -22,13 +23,32 @@ pub view Outlook() {
     </div>
     <strong id="chance">{words.percent(desk.chance)}</strong>
   </div>
+  <Actions/>
+}
+
+view Actions() {
   <div class="actions">
+    if mission.is_under_way {
+      <button on.click={mission.hurry()}>"Skip to the result"</button>
+    } else {
+      <button
+        data-tip="Suppose that nothing is seen, and reweight the cloud"
+        disabled={desk.sweeps.is_empty()}
+        on.click={desk.mark_empty()}
+      >
+        "Mark as empty"
+      </button>
+    }
     <button
-      data-tip="Suppose that nothing is seen, and reweight the cloud"
-      disabled={desk.sweeps.is_empty()}
-      on.click={desk.mark_empty()}
+      class="primary"
+      disabled={desk.sweeps.is_empty() or mission.is_under_way}
+      on.click={mission.launch()}
     >
-      "Mark as empty"
+      if mission.minutes is some(minutes) {
+        "Out for {words.duration(minutes.to_int_clamped())}"
+      } else {
+        "Launch search"
+      }
     </button>
   </div>
 }

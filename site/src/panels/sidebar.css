@@ -2,17 +2,9 @@ aside { display: flex; flex-direction: column; width: 400px; border-left: 1px so
 
 .tabs { flex: none; margin: 0; padding: 0 16px }
 
-.pane {
-  display: grid;
-  flex: 1;
-  grid-auto-rows: max-content;
-  grid-template-columns: minmax(0, 1fr);
-  gap: 12px;
-  min-height: 0;
-  margin: 0;
-  padding: 12px;
-  overflow-y: auto;
-}
+.pane { flex: 1; min-height: 0; margin: 0; padding: 12px; overflow-y: auto }
+
+fieldset { display: grid; grid-template-columns: minmax(0, 1fr); gap: 12px; margin: 0; padding: 0; border: 0 }
 
 .fleet { display: grid; gap: 6px; margin: 0; padding: 0; list-style: none }
 

@@ -1,6 +1,7 @@
 // The column beside the chart.
 import widgets/tabs
 import ../desk
+import ../mission
 import ../rules/craft { Craft }
 import ./briefing { Briefing, Story }
 import ./craft_card { CraftCard }
@@ -29,12 +30,14 @@ pub view Sidebar() {
       view label(tab) { {tab.label} }
     </tabs.Tabs>
     <tabs.Panel id="panes" class="pane">
-      <Story/>
-      match @pane {
-        :scenario => <Briefing/>
-        :plan => if desk.is_over { <SearchLog/> } else { <Fleet/> }
-        :log => <SearchLog/>
-      }
+      <fieldset disabled={mission.is_under_way}>
+        <Story/>
+        match @pane {
+          :scenario => <Briefing/>
+          :plan => if desk.is_over { <SearchLog/> } else { <Fleet/> }
+          :log => <SearchLog/>
+        }
+      </fieldset>
     </tabs.Panel>
     <footer tabindex="-1">
       if desk.is_over { <Debrief/> } else { <Outlook/> }

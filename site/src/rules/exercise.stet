@@ -4,6 +4,7 @@ import fields
 import json { Json }
 import ./chance { Chance }
 import ./cloud { Spot }
+import ./craft { Craft }
 import ./drift { Wake }
 import ./plan { Plan }
 import ./scenario { Scenario }
@@ -13,7 +14,7 @@ pub const most_searches = 5
 // This is as long as any craft's endurance, so they're all home before the next search.
 pub const hours_between_searches = 6
 
-pub type Stage = planning | found | called_off
+pub type Stage = planning | found(Craft) | called_off
 
 // `plan` is the search that's being planned, or else the one that found the raft.
 pub data Exercise {
@@ -97,5 +98,5 @@ pub fn log(scenario: Scenario, searches: [Plan], wakes: [Wake]) -> List<LogEntry
 }
 
 pub fn Exercise.searches_made(self) -> List<Plan> {
-  if @stage == :found { @empty_searches + [@plan] } else { @empty_searches }
+  if @stage is :found(_) { @empty_searches + [@plan] } else { @empty_searches }
 }

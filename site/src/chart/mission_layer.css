@@ -1,0 +1,15 @@
+.trail { fill: none; stroke: var(--craft); stroke-width: 2.5; stroke-linejoin: round; opacity: 0.85 }
+
+.wake { fill: none; stroke: white; stroke-width: 1.5; stroke-dasharray: 6 4 }
+
+.hull { fill: #ff5a1f; stroke: white; stroke-width: 2.5 }
+.raft text { fill: white; font-size: 13px; font-weight: 600; text-anchor: middle }
+.ripple { fill: none; stroke: white }
+
+@media (prefers-reduced-motion: no-preference) {
+  .ripple { animation: ripple 1.8s ease-out infinite }
+}
+
+@keyframes ripple {
+  to { scale: 4; opacity: 0 }
+}

@@ -1,0 +1,34 @@
+// The craft while they're searching, and the real raft once the exercise is over.
+import ../desk
+import ../mission
+import ../rules/plan
+import ./backdrop
+import ./camera
+import ./paths
+
+pub view UnderWay(minutes: F64) {
+  live sorties = plan.sorties(desk.current.plan)
+
+  for sortie in @sorties key sortie.craft {
+    trail = sortie.route.traveled(minutes).map(point => camera.to_screen(point))
+    <g class="under-way {sortie.craft.name}">
+      <path class="trail" d={paths.line(trail)}/>
+      <g transform={paths.translate(trail[trail.size - 1])}>
+        <backdrop.Badge craft={sortie.craft}/>
+      </g>
+    </g>
+  }
+}
+
+pub view RealRaft() {
+  live wake = List.filled_by(desk.hour + 1, hour => {
+    camera.to_screen(mission.real_wake.at(min(F64(hour), desk.shown_hours)))
+  })
+
+  <path class="wake" d={paths.line(@wake)}/>
+  <g class="raft" transform={paths.translate(@wake[@wake.size - 1])}>
+    <circle class="ripple" r="10"/>
+    <circle class="hull" r="7"/>
+    <text y="-17">"The raft"</text>
+  </g>
+}

@@ -1,0 +1,49 @@
+// Carries a plan out against the hidden raft.
+import widgets/toasts
+import ./desk
+import ./playback
+import ./rules/plan
+import ./rules/truth
+
+// How long the craft have been out. It's none unless a search is under way.
+pub var minutes: F64? = none
+var is_hurried = false
+
+pub live is_under_way = @minutes is not none
+pub live real_wake = truth.real_wake(desk.scenario, desk.wakes)
+
+pub action launch() {
+  skip if running
+
+  launched = desk.current
+  if not launched.can_search() { return }
+  desk.select(none)
+  sighting = truth.sighting(launched, @real_wake.at(F64(desk.hour)))
+  last_home = plan.sorties(launched.plan).map(sortie => sortie.route.minutes()).max() else 0
+  await run_clock_to(sighting?.minutes_out else F64(last_home))
+
+  // The result belongs to the plan that was launched, and to no other.
+  if desk.current != launched { return }
+  if sighting is some(seen) {
+    desk.mark_found(seen.craft)
+  } else {
+    desk.mark_empty()
+    toasts.show("Nothing was sighted, so the search is marked as empty.")
+  }
+}
+
+// The clock speeds up as it goes, since the boats are still out long after the aircraft are home.
+fn run_clock_to(end: F64) {
+  @is_hurried = playback.is_motion_reduced()
+  var clock = 0.0, last_frame: F64? = none
+  while clock < end and not @is_hurried {
+    @minutes = clock
+    now = await Window.next_frame()
+    clock += (now - (last_frame else now)) / 1000.0 * (20.0 + clock / 5.0)
+    last_frame = now
+  }
+
+  @minutes = none
+}
+
+pub fn hurry() { @is_hurried = true }

@@ -1,0 +1,41 @@
+import test_tabs { BrowserTab, css, wait }
+import ./helpers { drag, has_corner_at, open_with_helicopter, pixel_of, points_in }
+
+with test_tabs
+
+fn launch_with_animation() -> BrowserTab {
+  tab = open_with_helicopter()
+  tab.set_reduced_motion(false)
+  tab.set_frame_rate(4)
+  tab.double_click("Launch search")
+  wait(1s)
+  tab
+}
+
+test "a search that misses runs its course, and is marked as empty once" {
+  tab = launch_with_animation()
+  expect tab.count(css(".under-way.helicopter")) == 1 and tab.is_visible("Search 1 of 5")
+  wait(7s)
+  expect tab.is_visible("Nothing was sighted, so the search is marked as empty.")
+  expect tab.is_visible("Search 2 of 5") and tab.count(css(".under-way, .raft")) == 0
+}
+
+test "a plan can't be changed while it's under way, but it can be skipped to its end" {
+  tab = launch_with_animation()
+  drag(tab, (3.0, 5.0), (-17.0, 0.0))
+  expect has_corner_at(tab, 0.3, 10.4) and tab.is_disabled("Recall the helicopter")
+  tab.click("Skip to the result")
+  wait(4s)
+  expect tab.is_visible("Search 2 of 5")
+}
+
+test "a box over the raft finds it, and the debrief shows where it was" {
+  // The first exercise's raft is at 13.3 east and 3.7 south.
+  tab = open_with_helicopter()
+  drag(tab, (4.3, 6.4), (12.0, -2.0))
+  chance = tab.texts(css("#chance"))
+  tab.double_click("Launch search")
+  expect tab.is_visible("The helicopter found the raft") and tab.texts(css(".debrief b")) == chance
+  expect (points_in(tab, ".raft", "transform")[0] - pixel_of(tab, 13.3, -3.7)).length() < 1.0
+  expect tab.count(css("tbody tr")) == 1 and tab.count(css(".corner")) == 0
+}
