@@ -1,12 +1,12 @@
 // The working behind one craft's chance, from its endurance to its tracks to its odds.
 import ../desk
-import ../rules/cloud
-import ../rules/plan
 import ../rules/sortie { Sortie, Timing }
+import ../rules/tradeoff
 import ../words
+import ./tradeoff_plot { TradeoffPlot }
 
 pub view Figures(sortie: Sortie) {
-  live sweep = plan.sweep(sortie, desk.scenario)
+  live odds = tradeoff.odds_of(sortie, desk.scenario, desk.spots)
 
   <Endurance timing={sortie.timing()}/>
   <p class="spacing">
@@ -15,16 +15,11 @@ pub view Figures(sortie: Sortie) {
     ". Its lookouts sweep {sortie.craft.sweep_width(desk.scenario).to_fixed(2)} nm in this weather."
   </p>
   <dl class="product">
-    <div>
-      <dt>"Raft in box"</dt>
-      <dd>{words.percent(cloud.containment(desk.spots, @sweep.footprint))}</dd>
-    </div>
-    <div><dt>"Seen if there"</dt><dd>{words.percent(@sweep.detection)}</dd></div>
-    <div>
-      <dt>"Success"</dt>
-      <dd>{words.percent(cloud.chance_of_success(desk.spots, [@sweep]))}</dd>
-    </div>
+    <div><dt>"Raft in box"</dt><dd>{words.percent(@odds.in_box)}</dd></div>
+    <div><dt>"Seen if there"</dt><dd>{words.percent(@odds.seen)}</dd></div>
+    <div><dt>"Success"</dt><dd>{words.percent(@odds.success)}</dd></div>
   </dl>
+  <TradeoffPlot sortie={sortie} now={@odds}/>
 }
 
 view Endurance(timing: Timing) {

@@ -45,6 +45,10 @@ pub fn SearchBox.moved_by(self, offset: Point) -> SearchBox {
   SearchBox(@center() + offset, @length, @width, @heading)
 }
 
+pub fn SearchBox.resized(self, length: F64, width: F64) -> SearchBox {
+  SearchBox(@center(), length, width, @heading)
+}
+
 pub fn SearchBox.turned_by(self, degrees: Int) -> SearchBox {
   SearchBox(@center(), @length, @width, @heading + degrees)
 }

@@ -1,0 +1,37 @@
+// What a box would be worth at other sizes. A larger one holds more of the cloud, but spreads the
+// same miles of track more thinly.
+import ./chance { Chance }
+import ./cloud { Spot }
+import ./plan
+import ./scenario { Scenario }
+import ./search_box { SearchBox }
+import ./sortie { Sortie }
+
+pub data Odds { box: SearchBox, in_box: Chance, seen: Chance, success: Chance }
+
+pub fn odds_of(sortie: Sortie, scenario: Scenario, spots: [Spot]) -> Odds {
+  sweep = plan.sweep(sortie, scenario)
+  Odds {
+    box: sortie.box,
+    in_box: cloud.containment(spots, sweep.footprint),
+    seen: sweep.detection,
+    success: cloud.chance_of_success(spots, [sweep]),
+  }
+}
+
+// The areas that are tried, in square miles. They double at every fourth.
+pub const areas = List.filled_by(29, i => 12.5 * (F64(i) / 4.0).exp2())
+
+// The odds of the sortie's box and of others with its center and shape, from smallest to largest.
+// Sizes that the craft can't search are left out.
+pub fn curve(sortie: Sortie, scenario: Scenario, spots: [Spot]) -> List<Odds> {
+  box = sortie.box
+  others = areas.filter_map(area => {
+    scale = (area / box.area()).sqrt()
+    plan.sortie_for(sortie.craft, box.resized(box.length * scale, box.width * scale))
+  })
+
+  (others + [sortie])
+    .map(sized => odds_of(sized, scenario, spots))
+    .sorted_by(odds => odds.box.area())
+}

@@ -1,0 +1,16 @@
+import vectors { vec2 }
+import ./drift
+import ./samples { flat_calm }
+
+test "growing a box trades detection for containment, and success peaks in between" {
+  spots = drift.wakes(flat_calm, 10).map(wake => Spot { position: wake.at(10.0) })
+  sortie = Sortie.plan(:helicopter, SearchBox(vec2(0.0, 0.0), 8.0, 8.0, 0))
+  sizes = curve(sortie, flat_calm, spots)
+  for i in 1..sizes.size { expect sizes[i].in_box >= sizes[i - 1].in_box }
+  expect sizes[0].seen > 9500 and sizes[sizes.size - 1].seen < 1500
+
+  // With about 150 miles of track over a cloud whose deviation is 3.2 miles, the best square has
+  // sides of about 11, and 0.836 × 0.71 is 59%.
+  peak = sizes.max_by(odds => odds.success) else panic("the curve is empty")
+  expect 9.5 < peak.box.width < 12.5 and 5700 < peak.success < 6200
+}
