@@ -21,7 +21,7 @@ header { display: flex; align-items: center; gap: 4px; min-height: 34px }
 
 p { margin: 0 0 4px; font-size: 13px }
 
-.fields { display: grid; grid-template-columns: repeat(3, minmax(0, 1fr)); gap: 8px }
+.fields { display: grid; grid-template-columns: repeat(3, minmax(0, 1fr)) auto; align-items: end; gap: 6px }
 .fields label { gap: 2px; color: var(--muted-foreground); font-size: 12px; font-weight: normal }
 .fields input { color: var(--foreground) }
 .fields input:invalid { border-color: var(--destructive) }

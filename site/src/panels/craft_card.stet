@@ -1,5 +1,6 @@
 // One craft's place in the plan: whether it's sent, its box, and what that's worth.
 import icons { Icon }
+import widgets/toasts
 import ../chart/backdrop
 import ../desk
 import ../icon_button { IconButton }
@@ -25,6 +26,14 @@ table explain(refusal: Refusal) -> Str {
 }
 
 fn send(craft: Craft) { desk.set_box(craft, advice.first_box(craft, desk.spots)) }
+
+fn suggest(craft: Craft) {
+  if advice.suggest(craft, desk.current.plan, desk.scenario, desk.spots) is some(box) {
+    desk.set_box(craft, box)
+  } else {
+    toasts.show("No useful box was found within the {craft.name}'s reach.")
+  }
+}
 
 pub view CraftCard(craft: Craft) {
   live box: SearchBox? = desk.current.plan.get(craft)
@@ -102,5 +111,12 @@ view BoxFields(craft: Craft, box: SearchBox) {
         on.change={reshape(box.length, box.width, value)}
       />
     </label>
+    <button
+      aria-label="Suggest a box"
+      data-tip="Find a good box that fits in with the others"
+      on.click={suggest(craft)}
+    >
+      <Icon name={icons.wand_sparkles}/>"Suggest"
+    </button>
   </div>
 }

@@ -91,3 +91,18 @@ test "recalling a craft takes its box and its chance away" {
   tab.click("Recall the cutter")
   expect tab.count(css(".box")) == 0 and tab.texts(css("#chance")) == ["0.0%"]
 }
+
+test "a suggested box is better than the first one, or the page says that there's none" {
+  tab = open_chart()
+  tab.click("Send the helicopter")
+  tab.click("Suggest a box")
+  expect percent_in(tab, "#chance") > 30.0
+  tab.click("Scenario")
+  tab.click("Edge of range")
+  tab.type("Time adrift", "24")
+  tab.click("Plan")
+  tab.click("Send the lifeboat")
+  expect tab.has_text(css(".craft .danger"), "get home")
+  tab.click("Suggest a box")
+  expect tab.is_visible("No useful box was found within the lifeboat's reach.")
+}

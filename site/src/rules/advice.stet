@@ -1,7 +1,10 @@
 // Boxes that the page offers to the trainee.
 import vectors { vec2 }
+import ./chance { Chance }
 import ./cloud { Spot }
 import ./craft { Craft }
+import ./plan { Plan }
+import ./scenario { Scenario }
 import ./sea { Point }
 import ./search_box { SearchBox }
 
@@ -18,4 +21,45 @@ pub fn first_box(craft: Craft, spots: [Spot]) -> SearchBox {
   var center = middle + (craft.base() - middle).normalize_or_zero() * 5.0
   if craft.is_boat() { center.y = min(center.y, sea.shoal_line(center.x) - 8.0) }
   SearchBox(center, 8.0, 8.0, 0)
+}
+
+// A good box for one craft, given the rest of the plan, or none if it can add nothing. It climbs
+// from the best of several starts, so it may not be the best box of all.
+pub fn suggest(craft: Craft, so_far: Plan, scenario: Scenario, spots: [Spot]) -> SearchBox? {
+  others = plan.sorties(so_far).filter(sortie => sortie.craft != craft)
+  missed = cloud.after_empty_search(spots, others.map(sortie => plan.sweep(sortie, scenario)))
+  climb = Climb { craft, scenario, spots: missed }
+
+  var starts: List<SearchBox> = [so_far.get(craft) else first_box(craft, spots)]
+  for i in 0..spots.size by 40 { starts.push(SearchBox(spots[i].position, 9.0, 9.0, 0)) }
+  var best = try starts.max_by(box => climb.score(box))
+  for step in [4.0, 2.0, 1.0, 0.4] { best = climb.improve(best, step) }
+  if climb.score(best) > 0 { best } else { none }
+}
+
+// `spots` is what the other craft would miss, so a box gains little by overlapping theirs.
+type Climb { craft: Craft, scenario: Scenario, spots: List<Spot> }
+
+fn Climb.score(self, box: SearchBox) -> Chance {
+  sortie = plan.sortie_for(@craft, box) else return 0
+  cloud.chance_of_success(@spots, [plan.sweep(sortie, @scenario)])
+}
+
+// Takes steps of one size for as long as any of them helps.
+fn Climb.improve(self, start: SearchBox, step: F64) -> SearchBox {
+  var best = start
+  loop {
+    to_beat = @score(best)
+    best = neighbors(best, step).first_where(box => @score(box) > to_beat) else return best
+  }
+}
+
+fn neighbors(box: SearchBox, step: F64) -> List<SearchBox> {
+  [step, -step].flat_map(miles => [
+    box.moved_by(vec2(miles, 0.0)),
+    box.moved_by(vec2(0.0, miles)),
+    box.resized(box.length + miles, box.width),
+    box.resized(box.length, box.width + miles),
+    box.turned_by((miles * 10.0).to_int_clamped()),
+  ])
 }

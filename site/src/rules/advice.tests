@@ -1,3 +1,6 @@
+import ./drift
+import ./samples { flat_calm }
+
 test "a first box is near the weight of the cloud, and not just its points" {
   spots = [Spot { position: vec2(6.0, 0.0) }, Spot { position: vec2(6.0, -90.0), weight: 1 }]
   expect first_box(:lifeboat, spots).center() == vec2(6.0, 5.0)
@@ -6,4 +9,27 @@ test "a first box is near the weight of the cloud, and not just its points" {
 test "a boat's first box is in deep water, even if the cloud is on the beach" (east: i8) {
   beach = vec2(F64(east), sea.shoreline(F64(east)))
   expect first_box(:cutter, [Spot { position: beach }]).corners().all(sea.is_deep)
+}
+
+fn cloud_of(scenario: Scenario) -> List<Spot> {
+  drift.wakes(scenario, 10).map(wake => Spot { position: wake.at(10.0) })
+}
+
+test "a suggestion finds the cloud from afar, and does as well as the best square" {
+  spots = cloud_of(flat_calm)
+  astray = Map.of([Craft.helicopter], craft => (craft, SearchBox(vec2(-40.0, 0.0), 3.0, 3.0, 0)))
+  box = suggest(:helicopter, astray, flat_calm, spots) else panic("the cloud is in reach")
+  expect Climb { craft: :helicopter, scenario: flat_calm, spots }.score(box) > 5800
+}
+
+test "a suggestion shifts away from the water that another craft has covered" {
+  west = Map.of([Craft.plane], craft => (craft, SearchBox(vec2(-4.0, 0.0), 14.0, 8.0, 0)))
+  box = suggest(:helicopter, west, flat_calm, cloud_of(flat_calm)) else panic("it's in reach")
+
+  // The cloud is centered on 0, but trying a thousand boxes puts the best one 2 miles east.
+  expect box.east.is_near(2.0, 0.5)
+}
+
+test "there's no suggestion for a cloud that's out of reach" {
+  expect suggest(:lifeboat, Map(), flat_calm, [Spot { position: vec2(0.0, -80.0) }]) is none
 }
