@@ -1,4 +1,6 @@
 // The exercise that's on the trainee's desk, all that follows from it, and the ways to change it.
+import storage
+import extra/undo
 import ./playback
 import ./rules/cloud
 import ./rules/craft { Craft }
@@ -8,7 +10,14 @@ import ./rules/presets { presets }
 import ./rules/scenario { Scenario }
 import ./rules/search_box { SearchBox }
 
-var kept = Exercise { scenario: presets[0].scenario }
+const first_exercise = Exercise { scenario: presets[0].scenario }
+
+live saved = storage.slot("exercise", first_exercise, on.outside_change: follow_other_tab())
+live kept = @saved.value
+
+var history = undo.History<Exercise>.new()
+pub live can_undo = @history.can_undo()
+pub live can_redo = @history.can_redo()
 
 // What the exercise would become if the drag that's under way ended now.
 var trial: Exercise? = none
@@ -50,8 +59,31 @@ pub fn select(craft: Craft?) {
 }
 
 // Every change ends here.
+fn save(take next: Exercise) {
+  @saved.set(next)
+  @trial = none
+  playback.rest_at(none)
+}
+
+// Makes a change that can be undone.
 fn keep(take next: Exercise) {
-  @kept = next
+  if next != @kept { @history.record(@kept) }
+  save(next)
+}
+
+pub fn step_back() {
+  var next = @kept
+  if @history.undo(edit next) { save(next) }
+}
+
+pub fn step_forward() {
+  var next = @kept
+  if @history.redo(edit next) { save(next) }
+}
+
+// An undo here, or the end of a drag, would erase what the other tab has done.
+fn follow_other_tab() {
+  @history.clear()
   @trial = none
   playback.rest_at(none)
 }

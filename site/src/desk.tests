@@ -1,0 +1,60 @@
+import test_tabs { css }
+import ./helpers {
+  begin_drag, drag, has_cloud_at, has_corner_at, open_chart, open_with_helicopter, point_at,
+}
+
+with test_tabs
+
+test "a whole drag is one step to undo, and a tap is none" {
+  tab = open_with_helicopter()
+  begin_drag(tab, (3.0, 5.0), (-5.0, 0.0))
+  point_at(tab, -17.0, 0.0)
+  tab.pointer_up()
+  drag(tab, (-17.0, 0.0), (-17.0, 0.0))
+  tab.click("Undo")
+  expect has_corner_at(tab, 0.3, 10.4)
+  tab.click("Redo")
+  expect has_corner_at(tab, -19.7, 5.4) and tab.is_disabled("Redo")
+}
+
+test "undoing an empty search brings back its plan and the weights" {
+  tab = open_with_helicopter()
+  tab.click("Mark as empty")
+  tab.click("Undo")
+  expect tab.texts(css("#chance")) == ["17.6%"] and has_cloud_at(tab, 8.5, 3.4)
+}
+
+test "a reload brings back the searches, the plan and exactly the same cloud" {
+  tab = open_with_helicopter()
+  tab.click("Mark as empty")
+  tab.click("Send the plane")
+  before = (tab.texts(css("#chance")), tab.attribute(css(".dots.band-1"), "d"))
+  tab.reload()
+  expect (tab.texts(css("#chance")), tab.attribute(css(".dots.band-1"), "d")) == before
+}
+
+test "another tab's work is shown, and can't be undone or dragged over from here" {
+  first = open_with_helicopter()
+  second = open_chart()
+  begin_drag(first, (3.0, 5.0), (-5.0, 0.0))
+  second.click("Mark as empty")
+  point_at(first, -10.0, 0.0)
+  first.pointer_up()
+  expect first.is_visible("Search 2 of 5") and first.count(css(".box")) == 0
+  expect first.is_disabled("Undo")
+}
+
+test "the page works when storage is full" {
+  tab = open_chart()
+  tab.set_storage_full(true)
+  tab.click("Send the helicopter")
+  expect tab.texts(css("#chance")) == ["17.6%"]
+}
+
+test "a saved box that breaks the limits isn't used" {
+  tab = open_with_helicopter()
+  text = tab.stored(:local, "exercise") else panic("nothing was saved")
+  tab.store(:local, "exercise", text.replace(`"width":8`, `"width":0`))
+  tab.reload()
+  expect tab.count(css(".box")) == 0 and has_cloud_at(tab, 8.5, 3.4)
+}
