@@ -2,6 +2,7 @@
 import storage
 import extra/undo
 import ./playback
+import ./rules/advice
 import ./rules/cloud
 import ./rules/craft { Craft }
 import ./rules/exercise { Exercise }
@@ -102,6 +103,13 @@ pub fn try_box(craft: Craft, box: SearchBox) {
 pub fn set_box(craft: Craft, box: SearchBox) {
   try_box(craft, box)
   keep_trial()
+}
+
+// Selects a craft, and gives it a box if it has none.
+pub fn send(craft: Craft) {
+  if not @is_over {
+    set_box(craft, @kept.plan.get(craft) else advice.first_box(craft, @spots))
+  }
 }
 
 pub fn recall(craft: Craft) {

@@ -23,6 +23,7 @@ test "a search that misses runs its course, and is marked as empty once" {
 test "a plan can't be changed while it's under way, but it can be skipped to its end" {
   tab = launch_with_animation()
   drag(tab, (3.0, 5.0), (-17.0, 0.0))
+  for key in ["1", "up", "ctrl+z"] { tab.press(key) }
   expect has_corner_at(tab, 0.3, 10.4) and tab.is_disabled("Recall the helicopter")
   tab.click("Skip to the result")
   wait(4s)

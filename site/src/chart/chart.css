@@ -8,7 +8,10 @@
   touch-action: none;
   user-select: none;
   cursor: grab;
+  outline-offset: -2px;
 }
+
+#chart:not(:focus-visible) { outline: none }
 
 /* A dark edge keeps each label readable over the cloud. */
 #chart :global(text) {

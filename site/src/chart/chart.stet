@@ -4,6 +4,7 @@ import icons
 import extra/gestures
 import ../desk
 import ../icon_button { IconButton }
+import ../keys
 import ../mission
 import ./backdrop
 import ./box_layer
@@ -26,6 +27,8 @@ pub view Chart() {
       id="chart"
       role="group"
       aria-label="The cloud of places where the raft might be"
+      tabindex="0"
+      on.keydown={keys.nudge_box(event)}
       on.pointerdown={pointer.press(event)}
       on.pointermove={pointer.move(event)}
       on.pointerup={pointer.lift(event)}

@@ -4,6 +4,7 @@ import widgets/toasts
 import ../chart/backdrop
 import ../desk
 import ../icon_button { IconButton }
+import ../keys
 import ../rules/advice
 import ../rules/cloud
 import ../rules/craft { Craft }
@@ -25,8 +26,6 @@ table explain(refusal: Refusal) -> Str {
   :over_shoals  => "It would run aground. Keep a boat's box south of the shoals."
 }
 
-fn send(craft: Craft) { desk.set_box(craft, advice.first_box(craft, desk.spots)) }
-
 fn suggest(craft: Craft) {
   if advice.suggest(craft, desk.current.plan, desk.scenario, desk.spots) is some(box) {
     desk.set_box(craft, box)
@@ -40,19 +39,18 @@ pub view CraftCard(craft: Craft) {
   live status = status_of(craft, @box)
   live is_open = desk.selected == craft and @box is not none
 
-  <li class="craft {craft.name}" class.open={@is_open} tabindex="-1">
+  <li
+    class="craft {craft.name}"
+    class.open={@is_open}
+    tabindex="-1"
+    on.keydown={keys.nudge_box(event)}
+  >
     <header>
       <button
         class="plain name"
         aria-label={craft.label}
         aria-expanded={@is_open}
-        on.click={
-          if @box is none {
-            send(craft)
-          } else {
-            desk.select(if @is_open { none } else { craft })
-          }
-        }
+        on.click={if @is_open { desk.select(none) } else { desk.send(craft) }}
       >
         <Icon name={backdrop.icon_of(craft)}/>
         <b>{craft.label}</b>
@@ -75,7 +73,9 @@ view Standing(craft: Craft, status: Status) {
     </strong>
   }
   if status is :at_base {
-    <button class="small" aria-label="Send the {craft.name}" on.click={send(craft)}>"Send"</button>
+    <button class="small" aria-label="Send the {craft.name}" on.click={desk.send(craft)}>
+      "Send"
+    </button>
   } else {
     <IconButton icon={icons.x} label="Recall the {craft.name}" on.click={desk.recall(craft)}/>
   }
