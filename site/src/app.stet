@@ -4,9 +4,13 @@ import ./chart/chart { Chart }
 import ./desk
 import ./keys
 import ./panels/sidebar { Sidebar }
+import ./sharing
 import ./top_bar { TopBar }
 
-task show_the_drift { desk.replay(0.0) }
+task start {
+  sharing.open_link()
+  desk.replay(0.0)
+}
 
 view Page() {
   <div class="app dark" on.keydown={keys.give_order(event)}>

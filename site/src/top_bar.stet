@@ -3,6 +3,7 @@ import ./desk
 import ./help { Help }
 import ./icon_button { IconButton }
 import ./mission
+import ./sharing
 
 pub view TopBar() {
   var shows_help = false
@@ -21,6 +22,11 @@ pub view TopBar() {
       label="Redo"
       disabled={not desk.can_redo or mission.is_under_way}
       on.click={desk.step_forward()}
+    />
+    <IconButton
+      icon={icons.link}
+      label="Copy a link to this scenario"
+      on.click={sharing.copy_link()}
     />
     <IconButton icon={icons.circle_question_mark} label="Help" on.click={@shows_help = true}/>
   </header>

@@ -44,3 +44,27 @@ pub fn Scenario.current_knots(self) -> F64 { F64(@current_tenths) / 10.0 }
 pub fn Scenario.wind_from_after(self, hours: F64) -> F64 {
   F64(@wind_from) + F64(@wind_veer) * hours
 }
+
+// The scenario as a short text that's safe in a link.
+pub fn Scenario.code(self) -> Text {
+  "{@east}_{@north}_{@position_error}_{@hours_adrift}_{@wind_from}_{@wind_knots}_{@wind_veer}_"
+    + "{@current_toward}_{@current_tenths}_{@visibility.name}_{@seed}"
+}
+
+pub fn Scenario.from_code(code: Str) -> Scenario? {
+  [east, north, error, hours, wind_from, wind, veer, toward, tenths, visibility, seed] =
+    code.split('_').list() else return none
+  Scenario {
+    east: try MilesEast.of(try east.to_int()),
+    north: try MilesNorth.of(try north.to_int()),
+    position_error: try PositionError.of(try error.to_int()),
+    hours_adrift: try HoursAdrift.of(try hours.to_int()),
+    wind_from: try Bearing.of(try wind_from.to_int()),
+    wind_knots: try WindKnots.of(try wind.to_int()),
+    wind_veer: try Veer.of(try veer.to_int()),
+    current_toward: try Bearing.of(try toward.to_int()),
+    current_tenths: try CurrentTenths.of(try tenths.to_int()),
+    visibility: try Visibility.from_name(visibility),
+    seed: try Seed.of(try seed.to_int()),
+  }
+}

@@ -1,0 +1,32 @@
+import test_tabs { css, open_blank_tab }
+import ./helpers { has_corner_at, open_chart, open_with_helicopter }
+
+with test_tabs
+
+test "a link gives another browser exactly the same cloud" {
+  teacher = open_chart()
+  teacher.click("Scenario")
+  teacher.type("Wind speed", "33")
+  teacher.click("Copy a link to this scenario")
+  (_, some(code)) = (teacher.copied() else "").cut_text("/?scenario=") else panic("no link")
+
+  trainee = open_blank_tab(browser: "trainee")
+  trainee.set_reduced_motion(true)
+  trainee.visit("/?scenario={code}")
+  expect trainee.has_text(css(".legend"), "Wind 33 kn") and trainee.address() == "/"
+  expect trainee.attribute(css(".dots"), "d") == teacher.attribute(css(".dots"), "d")
+}
+
+test "work that a link replaces can be brought back" {
+  tab = open_with_helicopter()
+  tab.visit("/?scenario=0_0_3_12_290_18_3_100_8_fog_1")
+  expect tab.is_visible("Your own scenario") and tab.count(css(".box")) == 0
+  tab.click("Undo")
+  expect has_corner_at(tab, 0.3, 10.4)
+}
+
+test "a broken link says so, and changes nothing" {
+  tab = open_with_helicopter()
+  tab.visit("/?scenario=0_0_3")
+  expect tab.is_visible("That link's scenario couldn't be read.") and has_corner_at(tab, 0.3, 10.4)
+}
