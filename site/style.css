@@ -5,8 +5,8 @@
 /* The page is always dark, as an operations room's screens are. Amber is kept for the raft. */
 :root, .dark {
   --font-size: 14px;
-  --background: #0d1722;
-  --card: #142231;
+  --background: light-dark(white, #0d1722);
+  --card: light-dark(white, #142231);
   --border: #24364a;
   --sea: #081a2c;
   --shoal: #11344b;
@@ -14,6 +14,9 @@
   --shore: #6f8c78;
   --chart-ink: #93aec6;
   --cloud: #ffb454;
+  --outer-shade: #b5479b;
+  --middle-shade: #f2584a;
+  --inner-shade: #ff9a2e;
   --glass: rgb(13 23 34 / 0.88);
 }
 

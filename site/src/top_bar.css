@@ -8,3 +8,8 @@ header {
 }
 
 h1 { flex: 1; margin: 0 8px; font-size: 16px; white-space: nowrap }
+
+@media (max-width: 420px) {
+  img { display: none }
+  h1 { margin: 0; font-size: 14px; white-space: normal }
+}

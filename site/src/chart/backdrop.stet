@@ -17,8 +17,10 @@ fn north_of(curve: fn(F64) -> F64) -> Text {
   paths.polygon(edge + [vec2(2000.0, 2000.0), vec2(-2000.0, 2000.0)])
 }
 
-pub view Coast() {
+// What's afloat is drawn over the shoals, but under the land.
+pub view Coast(children: view()) {
   <path class="shoals" d={shoals}/>
+  children()
   <path class="land" d={land}/>
 }
 

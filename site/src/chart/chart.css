@@ -23,10 +23,14 @@
 
 .zoom {
   position: absolute;
-  top: 28px;
   right: 12px;
+  bottom: 96px;
   display: grid;
   border: 1px solid var(--border);
   border-radius: var(--radius);
   background: var(--glass);
+}
+
+@container (max-width: 600px) {
+  .zoom { right: 6px; bottom: 62px }
 }

@@ -11,6 +11,7 @@ import ./box_layer
 import ./camera
 import ./cloud_layer
 import ./handles { Handles }
+import ./hint { Hint }
 import ./legend { Legend }
 import ./mission_layer
 import ./pointer
@@ -35,10 +36,11 @@ pub view Chart() {
       on.pointercancel={pointer.cancel(event)}
       on.wheel.prevent={camera.follow(gestures.wheel(event, always_zooms: true))}
     >
-      <g id="sea" transform={camera.transform}><backdrop.Coast/></g>
+      <g id="sea" transform={camera.transform}>
+        <backdrop.Coast><cloud_layer.Shading/></backdrop.Coast>
+      </g>
       <backdrop.Grid/>
       <g transform={camera.transform}>
-        <cloud_layer.Shading/>
         <cloud_layer.Dots/>
         <box_layer.Searched/>
         if desk.shows_present { <box_layer.Boxes/> }
@@ -51,6 +53,7 @@ pub view Chart() {
       }
       if desk.is_over { <mission_layer.RealRaft/> }
     </svg>
+    <Hint/>
     <ZoomButtons/>
     <Legend/>
     <Timeline/>

@@ -1,6 +1,6 @@
-.shading { fill: #ff9a3d; fill-opacity: 0.12 }
-.holds-80 { fill-opacity: 0.16 }
-.holds-50 { fill-opacity: 0.24 }
+.holds-95 { fill: var(--outer-shade); fill-opacity: 0.18 }
+.holds-80 { fill: var(--middle-shade); fill-opacity: 0.2 }
+.holds-50 { fill: var(--inner-shade); fill-opacity: 0.24 }
 
 .dots { fill: none; stroke: #ffd9a0; stroke-linecap: round }
 

@@ -11,7 +11,7 @@ pub const shaded_percents = [50, 80, 95]
 pub view Shading() {
   live smooth = Density(desk.shown_spots)
 
-  for percent in shaded_percents {
+  for percent in shaded_percents.reversed() {
     tiles = @smooth.likeliest(F64(percent) / 100.0, desk.shown_spots)
     <path class="shading holds-{percent}" d={tiles.map(tile => paths.polygon(tile)).join("")}/>
   }

@@ -17,7 +17,12 @@
 
 li { display: flex; align-items: center; gap: 5px; margin: 0 }
 
-i { width: 11px; height: 11px; margin-left: 2px; border-radius: 2px; background: var(--cloud) }
-.holds-50 { opacity: 0.55 }
-.holds-80 { opacity: 0.32 }
-.holds-95 { opacity: 0.15 }
+i { width: 11px; height: 11px; margin-left: 2px; border-radius: 2px }
+.holds-50 { background: var(--inner-shade); opacity: 0.55 }
+.holds-80 { background: var(--middle-shade); opacity: 0.4 }
+.holds-95 { background: var(--outer-shade); opacity: 0.3 }
+
+@container (max-width: 600px) {
+  .legend { right: 6px; bottom: 6px; width: 160px; padding: 6px; font-size: 11px; white-space: nowrap }
+  .shades { display: none }
+}

@@ -18,3 +18,8 @@
 p { display: flex; justify-content: space-between; margin: 0; font-size: 13px }
 span { color: var(--chart-ink) }
 input { width: 100%; height: 20px; min-height: 0; margin: 0 }
+
+@container (max-width: 600px) {
+  .timeline { bottom: 6px; left: 6px; gap: 0; width: calc(100% - 178px); padding: 5px 6px 5px 0 }
+  p { font-size: 11px; white-space: nowrap }
+}

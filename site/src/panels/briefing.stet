@@ -1,4 +1,5 @@
 // Choosing a scenario, or inventing one.
+import ../chart/camera
 import ../desk
 import ../rules/presets { presets }
 import ../rules/scenario { Scenario, Visibility }
@@ -13,15 +14,17 @@ pub view Story() {
   </hgroup>
 }
 
+fn choose(chosen: Scenario) {
+  desk.begin(chosen)
+  camera.show(:automatic)
+}
+
 pub view Briefing() {
   live has_begun = not desk.log.is_empty()
 
   <div class="presets">
     for preset in presets {
-      <button
-        aria-pressed={preset.scenario == desk.scenario}
-        on.click={desk.begin(preset.scenario)}
-      >
+      <button aria-pressed={preset.scenario == desk.scenario} on.click={choose(preset.scenario)}>
         {preset.title}
       </button>
     }

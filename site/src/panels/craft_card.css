@@ -13,7 +13,7 @@
 
 header { display: flex; align-items: center; gap: 4px; min-height: 34px }
 
-.name { display: flex; flex: 1; align-self: stretch; align-items: center; gap: 8px; white-space: nowrap }
+.name { display: flex; flex: 1; align-self: stretch; justify-content: start; gap: 8px }
 .name :global(svg) { width: 20px; height: 20px; color: var(--craft) }
 .name small { color: var(--muted-foreground) }
 
