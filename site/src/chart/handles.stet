@@ -1,4 +1,4 @@
-// The handles of the selected box, and the label on each box. They keep their size at any zoom.
+// The handles of the selected box, and the badge on each box. They keep their size at any zoom.
 import icons { Icon }
 import ../desk
 import ../mission
@@ -18,25 +18,31 @@ fn knob_of(box: SearchBox) -> Point {
   box.point_at(box.length / 2.0 + knob_gap_pixels / camera.place.scale, 0.0)
 }
 
-// What a press at this point takes hold of. The selected box comes first, and then the smallest, so
-// that none can be buried. `reach` is how far from a handle still counts, in miles.
-pub fn grip_at(point: Point, reach: F64) -> (Craft, Grip)? {
-  plan = desk.current.plan
-  if desk.selected is some(craft) and plan.get(craft) is some(box) {
-    if grip_on(box, point, reach) is some(grip) { return (craft, grip) }
+data Handle { craft: Craft, grip: Grip, position: Point }
+
+// The selected box's knob and corners, and the badge in the middle of every box.
+fn all_handles() -> List<Handle> {
+  var found = List<Handle>()
+  for craft, box in desk.current.plan {
+    found.push(Handle { craft, grip: :body, position: box.center() })
+    if desk.selected != craft { continue }
+    found.push(Handle { craft, grip: :knob, position: knob_of(box) })
+    for i, corner in box.corners() { found.push(Handle { craft, grip: :corner(i), position: corner }) }
   }
 
-  under = plan.keys().filter(craft => plan[craft].footprint().covers(point))
-  (try under.min_by(craft => plan[craft].area()), :body)
+  found
 }
 
-// The center competes with the corners, so that a box that's drawn very small can still be moved.
-fn grip_on(box: SearchBox, point: Point, reach: F64) -> Grip? {
-  var handles: List<(Grip, Point)> = [(:body, box.center()), (:knob, knob_of(box))]
-  for corner in 0..4 { handles.push((:corner(corner), box.corners()[corner])) }
-  (nearest, position) = try handles.min_by(handle => (handle.1 - point).length())
-  if (position - point).length() <= reach { return nearest }
-  if box.footprint().covers(point) { :body } else { none }
+// What a press at this point takes hold of: the nearest handle within `reach` miles, or else the
+// selected box, or else the smallest, so that none can be buried.
+pub fn grip_at(point: Point, reach: F64) -> (Craft, Grip)? {
+  near = all_handles().filter(handle => (handle.position - point).length() <= reach)
+  nearest = near.min_by(handle => ((handle.position - point).length(), desk.selected != handle.craft))
+  if nearest is some(handle) { return (handle.craft, handle.grip) }
+
+  plan = desk.current.plan
+  under = plan.keys().filter(craft => plan[craft].footprint().covers(point))
+  (try under.min_by(craft => (desk.selected != craft, plan[craft].area())), :body)
 }
 
 pub view Handles() {

@@ -1,7 +1,7 @@
 import test_tabs { css }
 
 import ../helpers {
-  begin_drag, chart, drag, has_corner_at, open_with_helicopter, pixel_of, point_at,
+  begin_drag, chart, drag, enter, has_corner_at, open_with_helicopter, pixel_of, point_at,
 }
 
 with test_tabs
@@ -52,4 +52,14 @@ test "a touch that's canceled, or joined by a second finger, puts the box back" 
   }
 
   expect has_corner_at(tab, 0.3, 10.4)
+}
+
+test "a box that's under the selected one can be picked up by its badge" {
+  tab = open_with_helicopter()
+  tab.click("Send the plane")
+  enter(tab, "Width (nm)", "30")
+  drag(tab, (1.0, 3.5), (0.0, 3.5))
+  expect has_corner_at(tab, 0.3, 10.4)
+  drag(tab, (4.3, 6.4), (-5.7, 6.4))
+  expect has_corner_at(tab, -9.7, 10.4)
 }
