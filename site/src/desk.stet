@@ -130,7 +130,7 @@ pub fn set_scenario(changed: Scenario) {
 
 pub fn mark_empty() {
   searched_at = F64(@hour)
-  var next = @kept
+  var next = @current
   next.mark_empty()
   keep(next)
   replay(searched_at)

@@ -15,6 +15,8 @@ pub live real_wake = truth.real_wake(desk.scenario, desk.wakes)
 pub action launch() {
   skip if running
 
+  // A box that's still being dragged is launched where it lies.
+  desk.keep_trial()
   launched = desk.current
   if not launched.can_search() { return }
   desk.select(none)

@@ -1,5 +1,5 @@
 import test_tabs { BrowserTab, css, wait }
-import ./helpers { drag, has_corner_at, open_with_helicopter, pixel_of, points_in }
+import ./helpers { begin_drag, drag, has_corner_at, open_with_helicopter, pixel_of, points_in }
 
 with test_tabs
 
@@ -39,4 +39,14 @@ test "a box over the raft finds it, and the debrief shows where it was" {
   expect tab.is_visible("The helicopter found the raft") and tab.texts(css(".debrief b")) == chance
   expect (points_in(tab, ".raft", "transform")[0] - pixel_of(tab, 13.3, -3.7)).length() < 1.0
   expect tab.count(css("tbody tr")) == 1 and tab.count(css(".corner")) == 0
+}
+
+test "a search that's made in the middle of a drag uses the box as it's shown" {
+  tab = open_with_helicopter()
+  begin_drag(tab, (4.3, 6.4), (12.0, -2.0))
+  chance = tab.texts(css("#chance"))
+  tab.press_in(each("Launch search", "Mark as empty"), "enter")
+  tab.pointer_up()
+  tab.click("Log")
+  expect chance != ["17.6%"] and tab.texts(css("tbody td:last-child")) == chance
 }
