@@ -27,7 +27,9 @@ fn all_handles() -> List<Handle> {
     found.push(Handle { craft, grip: :body, position: box.center() })
     if desk.selected != craft { continue }
     found.push(Handle { craft, grip: :knob, position: knob_of(box) })
-    for i, corner in box.corners() { found.push(Handle { craft, grip: :corner(i), position: corner }) }
+    for i, corner in box.corners() {
+      found.push(Handle { craft, grip: :corner(i), position: corner })
+    }
   }
 
   found
@@ -37,7 +39,8 @@ fn all_handles() -> List<Handle> {
 // selected box, or else the smallest, so that none can be buried.
 pub fn grip_at(point: Point, reach: F64) -> (Craft, Grip)? {
   near = all_handles().filter(handle => (handle.position - point).length() <= reach)
-  nearest = near.min_by(handle => ((handle.position - point).length(), desk.selected != handle.craft))
+  nearest =
+    near.min_by(handle => ((handle.position - point).length(), desk.selected != handle.craft))
   if nearest is some(handle) { return (handle.craft, handle.grip) }
 
   plan = desk.current.plan

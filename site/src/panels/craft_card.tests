@@ -57,13 +57,13 @@ test "two boxes that overlap are worth less than their sum" {
   expect tab.has_text(css(".spacing"), "Room for only 16 tracks")
   first = points_in(tab, ".box.helicopter .outline", "d")
   second = points_in(tab, ".box.plane .outline", "d")
-  in_both =
-    points_in(tab, ".dots", "d").count(dot => is_inside(first, dot) and is_inside(second, dot))
+  dots = points_in(tab, ".dots", "d")
+  in_both = dots.count(dot => is_inside(first, dot) and is_inside(second, dot))
   counted_twice = F64(in_both) / 20.0 * 0.8347 * 0.7981
   sum = percent_in(tab, ".helicopter .alone") + percent_in(tab, ".plane .alone")
   expect counted_twice > 0.5 and percent_in(tab, "#chance").is_near(sum - counted_twice, 0.3)
-  expect tab.texts(css(".outlook small"))
-    == ["Overlaps cost {((counted_twice * 10.0).floor() / 10.0).to_fixed(1)} points."]
+  in_either = dots.count(dot => is_inside(first, dot) or is_inside(second, dot))
+  expect percent_in(tab, "#covered").is_near(F64(in_either) / 20.0, 0.2)
 }
 
 test "a boat's box over the shoals is explained, and counts for nothing" {

@@ -5,8 +5,7 @@ import ../rules/cloud
 import ../words
 
 pub view Outlook() {
-  live sum_alone = desk.sweeps.sum(sweep => cloud.chance_of_success(desk.spots, [sweep]))
-  live lost_tenths = (@sum_alone - desk.chance) / 10
+  live covered = cloud.containment(desk.spots, desk.sweeps)
 
   <div class="outlook">
     <div>
@@ -14,10 +13,8 @@ pub view Outlook() {
       <small>
         if desk.sweeps.is_empty() {
           "No craft is searching yet."
-        } else if @lost_tenths > 0 {
-          "Overlaps cost {@lost_tenths / 10}.{@lost_tenths % 10} points."
         } else {
-          "Nothing is lost to overlaps."
+          "The boxes hold " <span id="covered">{words.percent(@covered)}</span> " of the cloud."
         }
       </small>
     </div>

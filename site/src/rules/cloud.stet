@@ -76,11 +76,11 @@ pub fn chance_of_success(spots: [Spot], sweeps: [Sweep]) -> Chance {
   share(found, total)
 }
 
-// The chance that the raft is in a box, whether or not it would be seen.
-pub fn containment(spots: [Spot], footprint: Footprint) -> Chance {
+// The chance that the raft is in any of the boxes, whether or not it would be seen.
+pub fn containment(spots: [Spot], sweeps: [Sweep]) -> Chance {
   var inside = 0, total = 0
   for spot in spots {
-    if footprint.covers(spot.position) { inside += spot.weight }
+    if sweeps.any(sweep => sweep.footprint.covers(spot.position)) { inside += spot.weight }
     total += spot.weight
   }
 

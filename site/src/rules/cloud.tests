@@ -14,6 +14,7 @@ const overlapping = [sweep_at(5.0, 8000), sweep_at(15.0, 5000)]
 test "an overlap is counted once" {
   expect row.map(spot => detection_of(spot.position, overlapping)) == [8000, 9000, 5000, 0]
   expect chance_of_success(row, overlapping) == 5500
+  expect containment(row, overlapping) == 7500
 }
 
 test "an empty search leaves each point the chance that it was missed" {
@@ -27,7 +28,7 @@ test "the same search is worth less a second time, and the water outside it more
 
   // It would remove 16 + 9 + 25 of the 180 that's left.
   expect chance_of_success(after, overlapping) == 2777
-  outside = sweep_at(30.0, 0).footprint
+  outside = [sweep_at(30.0, 0)]
   expect containment(row, outside) == 2500
   expect containment(after, outside) == 5555
 }

@@ -13,7 +13,7 @@ pub fn odds_of(sortie: Sortie, scenario: Scenario, spots: [Spot]) -> Odds {
   sweep = plan.sweep(sortie, scenario)
   Odds {
     box: sortie.box,
-    in_box: cloud.containment(spots, sweep.footprint),
+    in_box: cloud.containment(spots, [sweep]),
     seen: sweep.detection,
     success: cloud.chance_of_success(spots, [sweep]),
   }
