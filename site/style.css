@@ -7,6 +7,10 @@
   --font-size: 14px;
   --background: light-dark(white, #0d1722);
   --card: light-dark(white, #142231);
+  --popover: light-dark(white, #182839);
+  --secondary: light-dark(whitesmoke, #22364b);
+  --accent: light-dark(whitesmoke, #22364b);
+  --muted: light-dark(whitesmoke, #182839);
   --border: #24364a;
   --sea: #081a2c;
   --shoal: #11344b;
@@ -26,4 +30,8 @@
 .lifeboat { --craft: #ff8fae }
 
 /* Toasts lie over the chart, so that they never cover the buttons. */
-.toasts { --toasts-inset: 72px auto auto 44px }
+.toasts { --toasts-inset: auto auto 76px 12px }
+
+@media (max-width: 800px) {
+  .toasts { --toasts-inset: 60px 8px auto 8px }
+}

@@ -40,3 +40,11 @@ test "random use never makes the page panic" {
   set_time_limit(120s)
   open_with_helicopter().run_random_steps(80)
 }
+
+test "on a short screen, a card that opens is scrolled into view" {
+  tab = open_chart()
+  tab.resize(1280, 680)
+  tab.click("Send the lifeboat")
+  peak = tab.bounding_box(css(".peak"))
+  expect peak.y + peak.height <= tab.bounding_box(css("aside > footer")).y
+}

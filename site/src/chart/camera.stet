@@ -14,7 +14,10 @@ const most_scale = 120.0
 const narrow_width = 600.0
 
 // The pixels that are kept clear for the labels and controls round the chart's edges.
-const margin = vec2(90.0, 130.0)
+const margin = vec2(90.0, 140.0)
+
+// More of those are along the bottom, so the picture sits this many pixels above the middle.
+const lift = 20.0
 
 pub type Framing = automatic | cloud | everything | fixed(Placement)
 
@@ -42,7 +45,11 @@ fn fit(points: [Point], frame: Point) -> Placement {
   around = Bounds.around(points)
   (room, extent, middle) = (frame - margin, around.extent() + vec2(2.0, 2.0), around.middle())
   scale = min(room.x / extent.x, room.y / extent.y).clamp(least_scale, most_scale)
-  Placement { x: frame.x / 2.0 - middle.x * scale, y: frame.y / 2.0 + middle.y * scale, scale }
+  Placement {
+    x: frame.x / 2.0 - middle.x * scale,
+    y: frame.y / 2.0 - lift + middle.y * scale,
+    scale,
+  }
 }
 
 pub fn to_screen(point: Point) -> Point {

@@ -33,7 +33,7 @@ fn bands(spots: [Spot]) -> Map<Int, List<Point>> {
 pub view Dots() {
   live drawn = bands(desk.shown_spots).map((band, points) => (band, paths.dots(points)))
 
-  <g stroke-width={(camera.place.scale / 7.0).clamp(1.4, 3.2) / camera.place.scale}>
+  <g stroke-width={(camera.place.scale / 7.0).clamp(1.8, 3.2) / camera.place.scale}>
     for (band, dots) in @drawn key band {
       <path class="dots band-{band}" d={dots} stroke-opacity={F64(band) / F64(band_count)}/>
     }

@@ -39,7 +39,15 @@ pub view CraftCard(craft: Craft) {
   live status = status_of(craft, @box)
   live is_open = desk.selected == craft and @box is not none
 
+  task stay_in_view {
+    run while @is_open
+
+    await next_draw()
+    Window.scroll_into_view("craft-{craft.name}")
+  }
+
   <li
+    id="craft-{craft.name}"
     class="craft {craft.name}"
     class.open={@is_open}
     tabindex="-1"
