@@ -50,3 +50,14 @@ test "a search that's made in the middle of a drag uses the box as it's shown" {
   tab.click("Log")
   expect chance != ["17.6%"] and tab.texts(css("tbody td:last-child")) == chance
 }
+
+test "after the debrief, a new raft can be hidden in the same weather" {
+  tab = open_with_helicopter()
+  drag(tab, (4.3, 6.4), (12.0, -2.0))
+  tab.click("Launch search")
+  wait(1s)
+  tab.click("Hide a new raft")
+  expect tab.texts(css("hgroup h2")) == ["Overdue trawler"] and tab.count(css(".raft")) == 0
+  tab.click("Scenario")
+  expect tab.value("Case number") == "1108"
+}

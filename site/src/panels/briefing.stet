@@ -6,7 +6,7 @@ import ../rules/scenario { Scenario, Visibility }
 import ../words
 
 pub view Story() {
-  live preset = presets.first_where(preset => preset.scenario == desk.scenario)
+  live preset = presets.first_where(preset => preset.describes(desk.scenario))
 
   <hgroup>
     <h2>{@preset?.title else "Your own scenario"}</h2>
@@ -24,7 +24,7 @@ pub view Briefing() {
 
   <div class="presets">
     for preset in presets {
-      <button aria-pressed={preset.scenario == desk.scenario} on.click={choose(preset.scenario)}>
+      <button aria-pressed={preset.describes(desk.scenario)} on.click={choose(preset.scenario)}>
         {preset.title}
       </button>
     }

@@ -2,3 +2,6 @@
 h2 { margin: 0; font-size: 22px }
 p { margin: 0 }
 b { color: var(--cloud) }
+
+.again { display: flex; gap: 8px }
+.again button { flex: 1 }

@@ -16,8 +16,13 @@ pub view Debrief() {
     <p>
       "In {desk.log.size.with_noun("search", "searches")}, you gave the crew a "
       <b>{words.percent(@chance)}</b>
-      " chance of being found. That's the figure to beat, since the rest is luck."
+      " chance of being found. The rest was luck."
     </p>
   </div>
-  <button class="primary" on.click={desk.begin(desk.scenario)}>"Try this scenario again"</button>
+  <div class="again">
+    <button on.click={desk.begin(desk.scenario)}>"Try this scenario again"</button>
+    <button class="primary" on.click={desk.begin(desk.scenario.next_case())}>
+      "Hide a new raft"
+    </button>
+  </div>
 }

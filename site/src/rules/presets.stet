@@ -3,6 +3,10 @@ import ./scenario { Scenario }
 
 pub data Preset { key title: Str, story: Str, scenario: Scenario }
 
+pub fn Preset.describes(self, given: Scenario) -> Bool {
+  given == Scenario { ..@scenario, seed: given.seed }
+}
+
 pub const presets = [
   Preset {
     title: "Overdue trawler",

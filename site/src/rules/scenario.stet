@@ -45,6 +45,9 @@ pub fn Scenario.wind_from_after(self, hours: F64) -> F64 {
   F64(@wind_from) + F64(@wind_veer) * hours
 }
 
+// The same position and weather, with another scatter and another real raft.
+pub fn Scenario.next_case(self) -> Scenario { Scenario { ..self, seed: Seed.of(@seed + 1) else 1 } }
+
 // The scenario as a short text that's safe in a link.
 pub fn Scenario.code(self) -> Text {
   "{@east}_{@north}_{@position_error}_{@hours_adrift}_{@wind_from}_{@wind_knots}_{@wind_veer}_"
