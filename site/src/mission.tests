@@ -1,5 +1,7 @@
 import test_tabs { BrowserTab, css, wait }
-import ./helpers { begin_drag, drag, has_corner_at, open_with_helicopter, pixel_of, points_in }
+import ./helpers {
+  begin_drag, drag, has_corner_at, open_chart, open_with_helicopter, pixel_of, points_in,
+}
 
 with test_tabs
 
@@ -60,4 +62,36 @@ test "after the debrief, a new raft can be hidden in the same weather" {
   expect tab.texts(css("hgroup h2")) == ["Overdue trawler"] and tab.count(css(".raft")) == 0
   tab.click("Scenario")
   expect tab.value("Case number") == "1108"
+}
+
+test "a later search looks for the raft where it has drifted to" {
+  // By hour 18 it's at 20.3 east and 8.5 south.
+  tab = open_with_helicopter()
+  tab.click("Mark as empty")
+  tab.click("Send the helicopter")
+  corner = points_in(tab, ".outline", "d")[0]
+  drag(tab, (corner.x + 4.0, corner.y - 4.0), (20.0, -8.0))
+  tab.click("Launch search")
+  expect tab.is_visible("The helicopter found the raft")
+}
+
+test "a craft under way has gone as far as the clock says" {
+  tab = launch_with_animation()
+  clock = tab.texts(css(".actions .primary"))[0]
+  shown = clock.replace("Out for ", "").replace(" min", "").to_float() else panic("no clock")
+  trail = points_in(tab, ".trail", "d")
+  expect (trail[0] - pixel_of(tab, -22.0, 26.0)).length() < 0.1
+  expect trail.last() == points_in(tab, ".under-way > g", "transform")[0]
+  pixels = List.filled_by(trail.size - 1, i => (trail[i + 1] - trail[i]).length()).sum()
+  miles = pixels / points_in(tab, "#sea", "transform")[1].x
+
+  // At 90 knots, it covers a mile and a half each minute.
+  expect shown > 5.0 and shown <= miles / 1.5 < shown + 1.0
+}
+
+test "a result is dropped if another tab has changed the plan meanwhile" {
+  tab = launch_with_animation()
+  open_chart().click("Send the plane")
+  wait(8s)
+  expect tab.is_visible("Search 1 of 5") and tab.is_enabled("Launch search")
 }

@@ -1,6 +1,7 @@
 import test_tabs { css }
 import vectors { vec2 }
 import ../helpers { chart, has_cloud_at, open_chart, pixel_of, point_at, points_in }
+import ../rules/bounds { Bounds }
 
 with test_tabs
 
@@ -37,4 +38,19 @@ test "the cloud is drawn where 12 hours of wind and current have taken it" {
 test "the legend gives the wind as it has veered by the time of the search" {
   expect open_chart().texts(css(".legend li"))
     == ["Wind 18 kn from 326°", "Current 0.8 kn to 100°", "Likeliest 50% 80% 95%"]
+}
+
+test "the legend's arrows point the way that the raft is pushed" {
+  tab = open_chart()
+  (line, angle) = each((1, "146deg"), (2, "100deg"))
+  expect (tab.attribute(css(".legend li:nth-child({line}) svg"), "style") else "").contains(angle)
+}
+
+test "each shade is as wide as its share of a normal cloud" {
+  // These are the shades' radii, in standard deviations.
+  (percent, radius) = each((50, 1.18), (80, 1.79), (95, 2.45))
+  tab = open_chart()
+  deviation = (points_in(tab, ".dots", "d").sum(dot => (dot.x - 8.4).powi(2)) / 2000.0).sqrt()
+  width = Bounds.around(points_in(tab, ".shading.holds-{percent}", "d")).extent().x
+  expect (width / 2.0 / deviation).is_near(radius, 0.25)
 }

@@ -10,7 +10,7 @@ pub view Legend() {
 
   <ul class="legend">
     <li>
-      <Arrow toward={@wind_from + 180}/>
+      <Arrow toward={(@wind_from + 180).floor_mod(360)}/>
       "Wind {@scenario.wind_knots} kn from {words.bearing(@wind_from)}"
     </li>
     <li>
