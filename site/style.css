@@ -8,8 +8,8 @@
   --background: light-dark(white, #0d1722);
   --card: light-dark(white, #142231);
   --popover: light-dark(white, #182839);
-  --secondary: light-dark(whitesmoke, #22364b);
-  --accent: light-dark(whitesmoke, #22364b);
+  --secondary: light-dark(whitesmoke, #1f3246);
+  --accent: light-dark(whitesmoke, #1f3246);
   --muted: light-dark(whitesmoke, #182839);
   --border: #24364a;
   --sea: #081a2c;
