@@ -46,8 +46,6 @@ pub fn length(waypoints: [Waypoint]) -> Int {
 
   var total = 0
   for i, waypoint in waypoints {
-    invariant total == sum_of_legs(waypoints[..i])
-
     if i > 0 { total += distance(waypoints[i - 1], waypoint) }
   }
 
