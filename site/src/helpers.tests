@@ -37,6 +37,12 @@ pub fn enter(tab: BrowserTab, field: Str, text: Str) {
   tab.press("enter")
 }
 
+// What the page's toasts and Stet's own notices say, without their buttons.
+pub fn messages(tab: BrowserTab) -> List<Text> {
+  tab.texts(css(".toasts [data-kind], #notices [role=alert]"))
+    .map(text => text.replace(" ×", "").replace(" Dismiss", ""))
+}
+
 pub fn percent_in(tab: BrowserTab, selector: Str) -> F64 {
   tab.texts(css(selector))[0].replace("%", "").to_float() else panic("that isn't a percentage")
 }

@@ -1,8 +1,9 @@
 // Choosing a scenario, or inventing one.
+import widgets/toasts
 import ../chart/camera
 import ../desk
 import ../rules/presets { presets }
-import ../rules/scenario { Scenario, Visibility }
+import ../rules/scenario { Scenario, Seed, Visibility, seed_refusal }
 import ../words
 
 pub view Story() {
@@ -128,6 +129,12 @@ view WeatherFields(given: Scenario, on.slide: Scenario) {
 }
 
 view OtherFields(given: Scenario, on.set: Scenario) {
+  // The field holds a plain number, since one whose type has a range only says "This isn't valid."
+  fn renumber(typed: Int) {
+    seed = Seed.of(typed) else return toasts.show("Case number: {seed_refusal}", kind: :warning)
+    on.set(Scenario { ..given, seed })
+  }
+
   <label class="new-row">
     "Visibility"
     <select value={given.visibility} on.change={on.set(Scenario { ..given, visibility: value })}>
@@ -136,11 +143,7 @@ view OtherFields(given: Scenario, on.set: Scenario) {
   </label>
   <label>
     "Case number"
-    <input
-      inputmode="numeric"
-      value={given.seed}
-      on.change={on.set(Scenario { ..given, seed: value })}
-    />
+    <input inputmode="numeric" value={Int(given.seed)} on.change={renumber(value)}/>
   </label>
   <small>"Another case number scatters the cloud afresh, and hides the raft somewhere else."</small>
 }

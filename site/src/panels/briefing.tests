@@ -1,5 +1,5 @@
 import test_tabs { BrowserTab, css }
-import ../helpers { enter, has_cloud_at, open_chart, open_with_helicopter }
+import ../helpers { enter, has_cloud_at, messages, open_chart, open_with_helicopter }
 
 with test_tabs
 
@@ -53,4 +53,13 @@ test "the scenario can't be changed under a search that has been made" {
   expect tab.is_disabled("Wind speed") and tab.is_disabled("Case number")
   tab.click("Start over")
   expect tab.is_enabled("Wind speed") and has_cloud_at(tab, 8.5, 3.4)
+}
+
+test "a case number that's out of range leaves the cloud alone, and is told the range" {
+  tab = open_chart()
+  before = drawn_cloud(tab)
+  tab.click("Scenario")
+  enter(tab, "Case number", each("0", "10000"))
+  expect messages(tab) == ["Case number: Give a number from 1 to 9999."]
+  expect drawn_cloud(tab) == before and tab.value("Case number") == "1107"
 }

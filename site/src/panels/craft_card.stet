@@ -9,7 +9,8 @@ import ../rules/advice
 import ../rules/cloud
 import ../rules/craft { Craft }
 import ../rules/plan
-import ../rules/search_box { SearchBox }
+import ../rules/sea { Bearing, bearing_refusal }
+import ../rules/search_box { SearchBox, Side, side_refusal }
 import ../rules/sortie { Refusal, Sortie }
 import ../words
 import ./figures { Figures }
@@ -89,8 +90,14 @@ view Standing(craft: Craft, status: Status) {
   }
 }
 
+fn refuse(field: Str, refusal: Str) { toasts.show("{field}: {refusal}", kind: :warning) }
+
+// The fields hold plain numbers, since one whose type has a range only says "This isn't valid."
 view BoxFields(craft: Craft, box: SearchBox) {
   fn reshape(length: F64, width: F64, heading: Int) {
+    if Side.of(length) is none { return refuse("Length (nm)", side_refusal) }
+    if Side.of(width) is none { return refuse("Width (nm)", side_refusal) }
+    if Bearing.of(heading) is none { return refuse("Heading (°)", bearing_refusal) }
     desk.set_box(craft, SearchBox(box.center(), length, width, heading))
   }
 
@@ -99,7 +106,7 @@ view BoxFields(craft: Craft, box: SearchBox) {
       "Length (nm)"
       <input
         inputmode="decimal"
-        value={box.length}
+        value={F64(box.length)}
         on.change={reshape(value, box.width, box.heading)}
       />
     </label>
@@ -107,7 +114,7 @@ view BoxFields(craft: Craft, box: SearchBox) {
       "Width (nm)"
       <input
         inputmode="decimal"
-        value={box.width}
+        value={F64(box.width)}
         on.change={reshape(box.length, value, box.heading)}
       />
     </label>
@@ -115,7 +122,7 @@ view BoxFields(craft: Craft, box: SearchBox) {
       "Heading (°)"
       <input
         inputmode="numeric"
-        value={box.heading}
+        value={Int(box.heading)}
         on.change={reshape(box.length, box.width, value)}
       />
     </label>

@@ -1,6 +1,6 @@
 import test_tabs { BrowserTab, css, role }
 import vectors { vec2 }
-import ../helpers { open_chart, enter, percent_in, points_in }
+import ../helpers { open_chart, enter, messages, percent_in, points_in }
 import ../rules/bounds { Bounds }
 import ../rules/sea { Point }
 
@@ -75,14 +75,47 @@ test "a boat's box over the shoals is explained, and counts for nothing" {
   expect tab.texts(css("#chance")) == ["0.0%"]
 }
 
-test "a size that makes no sense leaves the box alone" {
+// What the page says about an entry, which has to leave the box alone.
+fn refusal_of(field: Str, typed: Str) -> List<Text> {
   tab = open_chart()
   tab.click("Send the plane")
   before = points_in(tab, ".outline", "d")
-  for typed in ["", "0", "61", "wide"] {
-    enter(tab, "Width (nm)", typed)
-    expect points_in(tab, ".outline", "d") == before
+  enter(tab, field, typed)
+  expect points_in(tab, ".outline", "d") == before
+  messages(tab)
+}
+
+test "a size that makes no sense leaves the box alone, and is told the range" {
+  (field, typed) = each(
+    ("Width (nm)", "0"),
+    ("Width (nm)", "61"),
+    ("Length (nm)", "0.96"),
+    ("Length (nm)", "60.1"),
+  )
+  expect refusal_of(field, typed) == ["{field}: Give from 1 to 60 miles."]
+}
+
+test "a heading that's off the compass leaves the box alone, and is told the range" {
+  expect refusal_of("Heading (°)", each("360", "-1"))
+    == ["Heading (°): Give a bearing from 0 to 359."]
+}
+
+test "an entry that isn't a number leaves the box alone, and a blank one does so quietly" {
+  (typed, said) = each(("wide", "Width (nm): This isn't valid."), ("", ""))
+  expect refusal_of("Width (nm)", typed).join("") == said
+}
+
+test "the ends of each field's range are accepted" {
+  tab = open_chart()
+  tab.click("Send the plane")
+  fields = ["Length (nm)", "Width (nm)", "Heading (°)"]
+  for entries in [["60", "1", "359"], ["1", "60", "0"]] {
+    for i, field in fields { enter(tab, field, entries[i]) }
+    for i, field in fields { expect tab.value(field) == entries[i] }
+    expect messages(tab).is_empty()
   }
+
+  expect Bounds.around(points_in(tab, ".outline", "d")).extent().x.is_near(60.0, 0.01)
 }
 
 test "recalling a craft takes its box and its chance away" {

@@ -12,7 +12,8 @@ pub type HoursAdrift = Int where 2 <= it <= 24
 pub type WindKnots = Int where 0 <= it <= 45
 pub type Veer = Int where -6 <= it <= 6
 pub type CurrentTenths = Int where 0 <= it <= 25
-pub type Seed = Int where 1 <= it <= 9999, "Give a number from 1 to 9999."
+pub type Seed = Int where 1 <= it <= 9999
+pub const seed_refusal = "Give a number from 1 to 9999."
 
 pub table Visibility | label: Str    | sweep_factor: F64 {
   clear              | "Clear"       | 1.0

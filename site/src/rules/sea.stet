@@ -5,7 +5,8 @@ import vectors { Vec2, vec2 }
 pub type Point = Vec2<F64>
 
 // A compass bearing in whole degrees, clockwise from north.
-pub type Bearing = Int where 0 <= it <= 359, "Give a bearing from 0 to 359."
+pub type Bearing = Int where 0 <= it <= 359
+pub const bearing_refusal = "Give a bearing from 0 to 359."
 
 // One mile along a compass bearing.
 pub fn toward(degrees: F64) -> Point {

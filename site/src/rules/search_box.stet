@@ -9,7 +9,9 @@ pub const longest_side = 60.0
 // No scenario's cloud drifts this far from the origin.
 pub const chart_reach = 400.0
 
-pub type Side = F64 where shortest_side <= it <= longest_side, "Give from 1 to 60 miles."
+pub type Side = F64 where shortest_side <= it <= longest_side
+pub const side_refusal = "Give from 1 to 60 miles."
+
 pub type Coordinate = F64 where -chart_reach <= it <= chart_reach
 
 pub data SearchBox {
