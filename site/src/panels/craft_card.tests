@@ -32,6 +32,11 @@ test "a craft's figures agree with those worked out by hand from the chart" {
   }
 }
 
+test "the cards give the speeds and times that make the ranges below" {
+  expect open_chart().texts(css(".name small"))
+    == ["90 kn for 2 h 30", "150 kn for 2 h 30", "18 kn for 6 h", "22 kn for 5 h"]
+}
+
 test "the route that's drawn for each craft is within its range" {
   tab = open_chart()
   for (name, range) in [

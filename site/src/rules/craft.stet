@@ -38,6 +38,10 @@ pub fn Craft.base_name(self) -> Str {
 }
 
 pub fn Craft.limits(self) -> Limits {
+  // A route is held to the figures on the craft's card, from the base that's on the chart.
+  claim result.knots == @knots and result.endurance == @endurance
+  claim result.base == Waypoint.nearest(@base())
+
   Limits { base: Waypoint.nearest(@base()), knots: @knots, endurance: @endurance }
 }
 

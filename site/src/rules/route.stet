@@ -35,7 +35,7 @@ pub fn distance(from: Waypoint, to: Waypoint) -> Int {
   if root * root < square { root + 1 } else { root }
 }
 
-spec fn sum_of_legs(waypoints: [Waypoint]) -> Int {
+pub spec fn sum_of_legs(waypoints: [Waypoint]) -> Int {
   if waypoints.size < 2 { return 0 }
   last = waypoints.size - 1
   sum_of_legs(waypoints[..last]) + distance(waypoints[last - 1], waypoints[last])
@@ -59,6 +59,8 @@ pub data Limits { base: Waypoint, knots: Knots, endurance: u16 }
 
 // The time that a distance takes, rounded up.
 pub fn Limits.minutes_for(self, meters: Int) -> Int {
+  claim 0 <= result * @knots * 1852 - meters * 60 < Int(@knots) * 1852
+
   (meters * 60).ceil_div(Int(@knots) * meters_per_mile)
 }
 

@@ -12,8 +12,10 @@ pub type Sortie {
 }
   // The route is held to this craft's own base, speed and endurance.
   claim @route.limits == @craft.limits()
-  // It includes every track that the sortie is given credit for.
-  claim @tracks >= 1
+  // At the speed on its card, the craft is home within the time on its card. A mile is 1852 meters.
+  claim route.sum_of_legs(@route.waypoints) * 60 <= Int(@craft.knots) * 1852 * @craft.endurance
+  // It includes both ends of every track that the sortie is given credit for.
+  claim @tracks >= 1 and @route.waypoints.size == 2 * @tracks + 2
   claim @route.waypoints
     == [@route.limits.base] + pattern(@box, @tracks, @route.limits.base) + [@route.limits.base]
 
@@ -24,7 +26,8 @@ pub fn Sortie.plan(craft: Craft, box: SearchBox) -> Sortie {
   claim succeeds == (is_afloat and route_with(craft, box, 1) is not none)
   claim if succeeds { result.craft == craft and identical(result.box, box) }
 
-  // The tracks are as tight as they can be.
+  // The tracks are as tight as they can be, but no tighter than the craft can steer.
+  claim if succeeds { result.tracks <= most_tracks(craft, box) }
   claim if succeeds and result.tracks < most_tracks(craft, box) {
     route_with(craft, box, result.tracks + 1) is none
   }
@@ -50,9 +53,16 @@ pub fn Sortie.plan(craft: Craft, box: SearchBox) -> Sortie {
 }
 
 // Deep water is convex, so the corners speak for the whole box, and for the trips to and from it.
-fn is_in_deep_water(box: SearchBox) -> Bool { box.corners().all(sea.is_deep) }
+fn is_in_deep_water(box: SearchBox) -> Bool {
+  claim result == every corner in box.corners() { sea.is_deep(corner) }
+
+  box.corners().all(sea.is_deep)
+}
 
 fn most_tracks(craft: Craft, box: SearchBox) -> Int {
+  claim result >= 1
+  claim F64(result) <= box.width * F64(craft.most_per_mile) < F64(result) + 1.0
+
   (box.width * F64(craft.most_per_mile)).floor().to_int_clamped()
 }
 
@@ -95,7 +105,7 @@ pub fn Sortie.is_at_tightest(self) -> Bool { @tracks >= most_tracks(@craft, @box
 pub data Timing { out: Int, searching: Int, home: Int, spare: Int }
 
 pub fn Sortie.timing(self) -> Timing {
-  claim result.spare >= 0
+  claim result.out >= 0 and result.searching >= 0 and result.home >= 0 and result.spare >= 0
   claim result.out + result.searching + result.home + result.spare == @craft.endurance
 
   (limits, waypoints) = (@route.limits, @route.waypoints[..])

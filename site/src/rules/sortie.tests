@@ -49,3 +49,56 @@ test "halving finds as many tracks as trying every number" (craft: Craft, sketch
     expect route_with(craft, box, more) is none
   }
 }
+
+// Each craft's base and its range in miles, written out so that no slip in the rules can move them.
+table by_hand(craft: Craft) -> (F64, F64, F64) {
+  :helicopter => (-22.0, 26.0, 225.0)
+  :plane      => (36.0, 28.0, 375.0)
+  :cutter     => (-14.0, -12.0, 108.0)
+  :lifeboat   => (6.0, 23.5, 110.0)
+}
+
+fn miles_of(sortie: Sortie) -> F64 {
+  points = sortie.route.waypoints.map(waypoint => waypoint.point())
+  List.filled_by(points.size - 1, i => (points[i + 1] - points[i]).length()).sum()
+}
+
+test "each craft goes to the very end of its range, and no farther" {
+  craft = each(Craft.all)
+  (east, north, range) = by_hand(craft)
+
+  // Its one track runs straight away from the base, and ends at half of the range.
+  farthest = SearchBox(vec2(east, north - range / 2.0 + 0.5), 1.0, 1.0, 0)
+  expect miles_of(Sortie.plan(craft, farthest)).is_near(range, 1e-9)
+  expect Sortie.plan(craft, farthest.moved_by(vec2(0.0, -0.1))) fails Refusal.out_of_reach
+}
+
+test "a route that's measured in miles is within its craft's range" (craft: Craft, sketch: Sketch) {
+  sortie = Sortie.plan(craft, sketch.box()) catch _ { return }
+  (east, north, range) = by_hand(craft)
+  expect sortie.route.waypoints[0].point() == vec2(east, north)
+  expect miles_of(sortie) <= range + 1e-9
+}
+
+test "tracks run a box's whole length, at the stated spacing" (craft: Craft, sketch: Sketch) {
+  box = sketch.box()
+  sortie = Sortie.plan(craft, box) catch _ { return }
+  (sin, cos) = (F64(box.heading).to_radians().sin(), F64(box.heading).to_radians().cos())
+
+  // In the box's own frame, x is to starboard and y is ahead. A waypoint is good to a meter.
+  ends = sortie.route.pattern()
+    .map(end => end.point() - box.center())
+    .map(end => vec2(end.x * cos - end.y * sin, end.x * sin + end.y * cos))
+  for i, end in ends {
+    expect end.x.is_near((F64(i / 2) + 0.5) * sortie.spacing() - box.width / 2.0, 0.001)
+    side = if i % 4 is 0 | 3 { ends[0].y } else { -ends[0].y }
+    expect end.y.is_near((box.length / 2.0).copysign(side), 0.001)
+  }
+}
+
+test "a boat is refused whichever one of its corners is over the shoals" {
+  // The shoals begin 23.8 miles north of the origin, and the top corner is 2.8 above the center.
+  diamond = SearchBox(vec2(0.0, 21.2), 4.0, 4.0, each(45, 135, 225, 315))
+  expect Sortie.plan(:lifeboat, diamond) fails Refusal.over_shoals
+  expect Sortie.plan(:lifeboat, diamond.moved_by(vec2(0.0, -0.3))).tracks == 20
+}
