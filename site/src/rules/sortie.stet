@@ -21,9 +21,13 @@ pub type Sortie {
 
 pub type Refusal = out_of_reach | over_shoals
 
+// A box needs only to have room for one track, and to keep a boat afloat.
+pub spec fn can_search(craft: Craft, box: SearchBox) -> Bool {
+  (not craft.is_boat() or is_in_deep_water(box)) and route_with(craft, box, 1) is not none
+}
+
 pub fn Sortie.plan(craft: Craft, box: SearchBox) -> Sortie {
-  spec is_afloat = not craft.is_boat() or is_in_deep_water(box)
-  claim succeeds == (is_afloat and route_with(craft, box, 1) is not none)
+  claim succeeds == can_search(craft, box)
   claim if succeeds { result.craft == craft and identical(result.box, box) }
 
   // The tracks are as tight as they can be, but no tighter than the craft can steer.
