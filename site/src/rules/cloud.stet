@@ -9,7 +9,7 @@ pub data Spot { position: Point, weight: Weight = full_weight }
 // What one craft's search covers, and how well.
 pub data Sweep { footprint: Footprint, detection: Detection }
 
-spec fn is_searched(position: Point, sweeps: [Sweep]) -> Bool {
+pub spec fn is_searched(position: Point, sweeps: [Sweep]) -> Bool {
   any sweep in sweeps { sweep.footprint.covers(position) }
 }
 

@@ -2,7 +2,7 @@
 // and the log are worked out from that.
 import fields
 import json { Json }
-import ./chance { Chance }
+import ./chance { Chance, full_weight }
 import ./cloud { Spot }
 import ./craft { Craft }
 import ./drift { Wake }
@@ -31,6 +31,8 @@ pub Exercise is Json
 
 // The hours from the last position to a search. The first search's index is 0.
 pub fn hour_of(scenario: Scenario, index: Size) -> Int {
+  claim result == scenario.hours_adrift + 6 * index
+
   scenario.hours_adrift + index * hours_between_searches
 }
 
@@ -60,10 +62,49 @@ pub fn Exercise.mark_empty(edit self) {
 // The cloud before any search, and then after each empty one. A raft keeps its weight as it drifts,
 // so the hole that a search leaves moves with the water.
 pub fn clouds(scenario: Scenario, empty_searches: [Plan], wakes: [Wake]) -> List<List<Spot>> {
+  claim result.size == empty_searches.size + 1
+  claim every spots in result { spots.size == wakes.size }
+  claim every spot in result[0] { spot.weight == full_weight }
+
+  // Each search starts from the weights that the last one left, and applies all of its sweeps.
+  claim every index, search in empty_searches {
+    every i, wake in wakes {
+      result[index + 1][i].weight == chance.after_miss(
+        result[index][i].weight,
+        cloud.detection_of(wake.at(F64(hour_of(scenario, index))), plan.sweeps(search, scenario)),
+      )
+    }
+  }
+
+  // No raft gains on one that wasn't searched, then or later. That one's weight stays as it was...
+  claim every index, search in empty_searches {
+    every i, wake in wakes {
+      plan.is_in_a_box(wake.at(F64(hour_of(scenario, index))), search)
+        or result[index + 1][i].weight == result[index][i].weight
+    }
+  }
+
+  // ...and no weight ever comes back.
+  claim every later in 0..result.size {
+    every earlier in 0..later {
+      every i in 0..wakes.size { result[later][i].weight <= result[earlier][i].weight }
+    }
+  }
+
   var all: List<List<Spot>> = [wakes.map(wake => Spot { position: wake.at(0.0) })]
   for index, search in empty_searches {
     searched = drifted(all[index], wakes, F64(hour_of(scenario, index)))
     all.push(cloud.after_empty_search(searched, plan.sweeps(search, scenario)))
+  }
+
+  prove every index, search in empty_searches {
+    every wake in wakes {
+      if cloud.is_searched(wake.at(F64(hour_of(scenario, index))), plan.sweeps(search, scenario)) {
+        plan.is_in_a_box(wake.at(F64(hour_of(scenario, index))), search)
+      }
+    }
+  } by {
+    plan.only_boxes_are_searched(search, scenario, wake.at(F64(hour_of(scenario, index))))
   }
 
   all
@@ -73,6 +114,7 @@ pub fn clouds(scenario: Scenario, empty_searches: [Plan], wakes: [Wake]) -> List
 pub fn drifted(spots: [Spot], wakes: [Wake], hours: F64) -> List<Spot> {
   require spots.size == wakes.size
   claim result.size == spots.size and every i, spot in spots { result[i].weight == spot.weight }
+  claim every i, wake in wakes { identical(result[i].position, wake.at(hours)) }
 
   List.filled_by(spots.size, i => Spot { ..spots[i], position: wakes[i].at(hours) })
 }

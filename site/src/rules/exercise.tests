@@ -1,7 +1,9 @@
 import vectors { vec2 }
 import ./chance { full_weight }
 import ./craft { Craft }
-import ./samples { flat_calm }
+import ./plain_model { chance_of_missing }
+import ./samples { Sketch, flat_calm }
+import ./sea { Point }
 import ./search_box { SearchBox }
 
 // At 1 knot the cloud is 10 miles east for the first search, and 16 for the second.
@@ -21,6 +23,34 @@ test "each search lowers just the rafts that were in its box at its own hour" {
     (early, late) = (wake.at(10.0), wake.at(16.0))
     expect (first[i].weight < full_weight) == (7.0 <= early.x <= 13.0 and early.y.abs() <= 3.0)
     expect (second[i].weight < first[i].weight) == (15.0 <= late.x <= 21.0 and late.y.abs() <= 3.0)
+  }
+}
+
+// A box for every craft, each within a few miles of a point, so that they overlap.
+fn fleet_around(middle: Point, sketches: [Sketch]) -> Plan {
+  Map.of(Craft.all, craft => {
+    box = sketches[Int(craft)].box()
+    (craft, SearchBox(middle + box.center() * 0.1, box.length, box.width, box.heading))
+  })
+}
+
+test "five searches by all four craft leave the weights that a plain model gives" (
+  scenario: Scenario,
+  sketches: [[Sketch; 4]; 5],
+) {
+  wakes = wakes_for(scenario)[..20]
+  searches = List.filled_by(5, index => {
+    fleet_around(wakes[0].hourly[scenario.hours_adrift + 6 * index], sketches[index])
+  })
+
+  for made, spots in clouds(scenario, searches, wakes) {
+    for i, spot in spots {
+      // The rules round each chance to a ten-thousandth.
+      expect (F64(spot.weight) / F64(full_weight)).is_near(
+        chance_of_missing(wakes[i], scenario, searches[..made]),
+        0.001,
+      )
+    }
   }
 }
 

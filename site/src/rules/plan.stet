@@ -3,6 +3,7 @@ import ./chance { Detection }
 import ./cloud { Sweep }
 import ./craft { Craft }
 import ./scenario { Scenario }
+import ./sea { Point }
 import ./search_box { SearchBox }
 import ./sortie { Sortie }
 
@@ -17,7 +18,10 @@ pub fn sorties(plan: Plan) -> List<Sortie> {
     }
   }
 
-  claim every sortie in result { identical(plan.get(sortie.craft), some(sortie.box)) }
+  claim every sortie in result {
+    plan.has(sortie.craft) and identical(plan[sortie.craft], sortie.box)
+  }
+
   claim every later in 0..result.size {
     every earlier in 0..later { result[earlier].craft != result[later].craft }
   }
@@ -47,9 +51,18 @@ pub fn sweep(sortie: Sortie, scenario: Scenario) -> Sweep {
   Sweep { footprint: sortie.box.footprint(), detection: detection(sortie, scenario) }
 }
 
+pub spec fn is_in_a_box(position: Point, plan: Plan) -> Bool {
+  any _, box in plan { box.footprint().covers(position) }
+}
+
 pub fn sweeps(plan: Plan, scenario: Scenario) -> List<Sweep> {
   claim result.size == sorties(plan).size
   claim every i, sortie in sorties(plan) { identical(result[i], sweep(sortie, scenario)) }
 
   sorties(plan).map(sortie => sweep(sortie, scenario))
+}
+
+// No water counts as searched unless the trainee laid a box over it.
+pub proof fn only_boxes_are_searched(plan: Plan, scenario: Scenario, position: Point) {
+  claim if cloud.is_searched(position, sweeps(plan, scenario)) { is_in_a_box(position, plan) }
 }
