@@ -13,6 +13,13 @@ pub spec fn is_searched(position: Point, sweeps: [Sweep]) -> Bool {
   any sweep in sweeps { sweep.footprint.covers(position) }
 }
 
+// The sweeps that cover a position, taken one after another as if each missed independently.
+spec fn in_turn(position: Point, sweeps: [Sweep]) -> Detection {
+  last = sweeps.last() else return 0
+  earlier = in_turn(position, sweeps[..sweeps.size - 1])
+  if last.footprint.covers(position) { chance.either(earlier, last.detection) } else { earlier }
+}
+
 // The chance that some craft spots a raft at this position.
 pub fn detection_of(position: Point, sweeps: [Sweep]) -> Detection {
   // However many boxes overlap, its type keeps it short of certainty. It's no worse than any one.
@@ -21,6 +28,11 @@ pub fn detection_of(position: Point, sweeps: [Sweep]) -> Detection {
   }
 
   claim if not is_searched(position, sweeps) { result == 0 }
+  claim result == in_turn(position, sweeps)
+
+  // An overlap is never worth more than its boxes added up.
+  claim result
+    <= sweeps.sum(sweep => if sweep.footprint.covers(position) { sweep.detection } else { 0 })
 
   var combined: Detection = 0
   for sweep in sweeps {
@@ -32,6 +44,7 @@ pub fn detection_of(position: Point, sweeps: [Sweep]) -> Detection {
 
 fn Spot.weight_after(self, sweeps: [Sweep]) -> Weight {
   claim result <= @weight
+  claim result == chance.after_miss(@weight, detection_of(@position, sweeps))
 
   chance.after_miss(@weight, detection_of(@position, sweeps))
 }
@@ -78,6 +91,10 @@ pub fn chance_of_success(spots: [Spot], sweeps: [Sweep]) -> Chance {
 
 // The chance that the raft is in any of the boxes, whether or not it would be seen.
 pub fn containment(spots: [Spot], sweeps: [Sweep]) -> Chance {
+  spec whole = spots.sum(spot => spot.weight)
+  spec held = spots.sum(spot => if is_searched(spot.position, sweeps) { spot.weight } else { 0 })
+  claim if whole > 0 { result == held * certain / whole }
+
   var inside = 0, total = 0
   for spot in spots {
     if sweeps.any(sweep => sweep.footprint.covers(spot.position)) { inside += spot.weight }
@@ -89,6 +106,10 @@ pub fn containment(spots: [Spot], sweeps: [Sweep]) -> Chance {
 
 // The chance that all the searches so far had between them, which is the weight that has gone.
 pub fn chance_so_far(spots: [Spot]) -> Chance {
+  spec at_first = spots.size * full_weight
+  spec left = spots.sum(spot => spot.weight)
+  claim if at_first > 0 { result == (at_first - left) * certain / at_first }
+
   var gone = 0, total = 0
   for spot in spots {
     gone += full_weight - spot.weight

@@ -48,11 +48,23 @@ pub fn wakes_for(scenario: Scenario) -> List<Wake> {
 pub fn Exercise.hour(self) -> Int { hour_of(@scenario, @empty_searches.size) }
 
 pub fn Exercise.can_search(self) -> Bool {
+  claim result == (@stage == :planning and plan.sorties(@plan).size > 0)
+
   @stage == :planning and not plan.sorties(@plan).is_empty()
 }
 
 // Records that the plan found nothing, and moves on to the next search, if there's to be one.
 pub fn Exercise.mark_empty(edit self) {
+  // No earlier search is lost, and the same plan isn't left to be counted again.
+  claim if old @can_search() {
+    identical(@empty_searches, old @empty_searches + [old @plan])
+      and @plan.is_empty()
+      and @scenario == old @scenario
+      and @stage == if @empty_searches.size == 5 { Stage.called_off } else { Stage.planning }
+  } else {
+    identical(self, old self)
+  }
+
   if not @can_search() { return }
   searches = @empty_searches + [@plan]
   next: Stage = if searches.size < most_searches { :planning } else { :called_off }
@@ -125,6 +137,22 @@ pub LogEntry is fields.Fields
 
 // A line for each search that has been made.
 pub fn log(scenario: Scenario, searches: [Plan], wakes: [Wake]) -> List<LogEntry> {
+  // Its chances come from the same clouds that the searches were planned over.
+  spec stages = clouds(scenario, searches, wakes)
+  claim result.size == searches.size
+  claim every index, entry in result {
+    entry.number == index + 1
+      and entry.hour == hour_of(scenario, index)
+      and entry.chance_so_far == cloud.chance_so_far(stages[index + 1])
+  }
+
+  claim every index, entry in result {
+    entry.chance == cloud.chance_of_success(
+      drifted(stages[index], wakes, F64(entry.hour)),
+      plan.sweeps(searches[index], scenario),
+    )
+  }
+
   history = clouds(scenario, searches, wakes)
   List.filled_by(searches.size, index => {
     hour = hour_of(scenario, index)
