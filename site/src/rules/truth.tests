@@ -30,3 +30,40 @@ test "a raft outside every box is never spotted" {
   scenario = Scenario { ..flat_calm, seed: each(1..=20) }
   expect sighting(two_aircraft(scenario), vec2(8.0, -8.0)) is none
 }
+
+test "however often a craft has missed, its next search has the stated chance" {
+  craft = each(Craft.all)
+  box = SearchBox(vec2(0.0, 0.0), 14.0, 24.0, 0)
+  search = Map.of([craft], sent => (sent, box))
+  var tried = [0; 5], found = [0; 5]
+  for seed in 1..=4000 {
+    var repeated = Exercise { scenario: Scenario { ..flat_calm, seed } }
+    for index in 0..5 {
+      repeated.plan = search
+      tried[index] += 1
+      if sighting(repeated, box.center()) is not none {
+        found[index] += 1
+        break
+      }
+
+      repeated.mark_empty()
+    }
+  }
+
+  stated = F64(plan.detection(Sortie.plan(craft, box), flat_calm)) / F64(certain)
+  for index in 0..5 {
+    deviation = (stated * (1.0 - stated) / F64(tried[index])).sqrt()
+    expect tried[index] > 200
+    expect (F64(found[index]) / F64(tried[index])).is_near(stated, 3.5 * deviation)
+  }
+}
+
+test "of two craft that would see the raft, the one that gets there first finds it" {
+  // The lifeboat has 3 miles to go, and the cutter 38.
+  raft = vec2(6.0, 20.0)
+  var planned = Exercise { scenario: flat_calm }
+  planned.plan[:cutter] = SearchBox(raft, 1.0, 1.0, 0)
+  expect sighting(planned, raft)?.craft == Craft.cutter
+  planned.plan[:lifeboat] = SearchBox(raft, 1.0, 1.0, 0)
+  expect sighting(planned, raft)?.craft == Craft.lifeboat
+}
