@@ -1,5 +1,7 @@
 import test_tabs { css, open_blank_tab }
-import ./helpers { has_corner_at, open_chart, open_with_helicopter }
+import ./helpers { has_corner_at, open_chart, open_with_helicopter, points_in }
+import ./rules/drift
+import ./rules/presets { presets }
 
 with test_tabs
 
@@ -15,6 +17,17 @@ test "a link gives another browser exactly the same cloud" {
   trainee.visit("/?scenario={code}")
   expect trainee.has_text(css(".legend"), "Wind 33 kn") and trainee.address() == "/"
   expect trainee.attribute(css(".dots"), "d") == teacher.attribute(css(".dots"), "d")
+}
+
+test "an old link draws every raft where the same rules put it outside a browser" {
+  tab = open_chart("/?scenario=-12_3_4_12_195_24_1_60_6_fog_3452")
+  dots = points_in(tab, ".dots", "d")
+  expect tab.texts(css("hgroup h2")) == ["Lee shore"] and dots.size == 2000
+
+  // A dot is drawn to a hundredth of a mile each way.
+  for i, wake in drift.wakes(presets[2].scenario, 12) {
+    expect (dots[i] - wake.hourly[12]).length() < 0.0071
+  }
 }
 
 test "work that a link replaces can be brought back" {

@@ -1,4 +1,5 @@
 import vectors { vec2 }
+import ./presets { presets }
 import ./samples { flat_calm }
 import ./scenario { MilesEast, MilesNorth, Scenario }
 import ./sea { Point }
@@ -16,6 +17,19 @@ fn is_near(a: Point, b: Point) -> Bool { (a - b).length() < 0.25 }
 test "the same scenario gives the same cloud, and another seed gives another" {
   expect positions(flat_calm, 10) == positions(flat_calm, 10)
   expect positions(flat_calm, 10) != positions(Scenario { ..flat_calm, seed: 2 }, 10)
+}
+
+// These were recorded, and not worked out. A link or a saved exercise holds only its scenario, so a
+// change here gives its owner another cloud than the one that they planned over.
+test "each exercise has the cloud that it has always had" {
+  (index, first, all) = each(
+    (0, vec2(23.576950, -6.666173), vec2(23.433237, -8.314650)),
+    (1, vec2(-25.239807, 8.657517), vec2(-14.181634, -5.781621)),
+    (2, vec2(27.508294, 21.615669), vec2(8.510438, 23.465670)),
+    (3, vec2(47.181808, -66.606823), vec2(29.042515, -73.128964)),
+  )
+  rafts = positions(presets[index].scenario, 30)
+  expect (rafts[0] - first).length() < 1e-6 and (middle(rafts) - all).length() < 1e-6
 }
 
 test "following the rafts for longer doesn't change where they were" {

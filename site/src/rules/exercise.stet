@@ -41,7 +41,7 @@ pub fn searches_due(scenario: Scenario, hours: F64) -> Int {
   List.filled_by(most_searches, index => hour_of(scenario, index)).count(due => F64(due) <= hours)
 }
 
-pub fn wakes_for(scenario: Scenario) -> List<Wake> {
+pub fn wakes_for(scenario: Scenario) -> List<Wake> uses nothing {
   drift.wakes(scenario, hour_of(scenario, most_searches))
 }
 
@@ -73,7 +73,8 @@ pub fn Exercise.mark_empty(edit self) {
 
 // The cloud before any search, and then after each empty one. A raft keeps its weight as it drifts,
 // so the hole that a search leaves moves with the water.
-pub fn clouds(scenario: Scenario, empty_searches: [Plan], wakes: [Wake]) -> List<List<Spot>> {
+pub fn clouds(scenario: Scenario, empty_searches: [Plan], wakes: [Wake]) -> List<List<Spot>>
+    uses nothing {
   claim result.size == empty_searches.size + 1
   claim every spots in result { spots.size == wakes.size }
   claim every spot in result[0] { spot.weight == full_weight }

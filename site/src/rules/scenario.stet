@@ -50,9 +50,13 @@ pub fn Scenario.wind_from_after(self, hours: F64) -> F64 {
 pub fn Scenario.next_case(self) -> Scenario { Scenario { ..self, seed: Seed.of(@seed + 1) else 1 } }
 
 // The scenario as a short text that's safe in a link.
-pub fn Scenario.code(self) -> Text {
-  "{@east}_{@north}_{@position_error}_{@hours_adrift}_{@wind_from}_{@wind_knots}_{@wind_veer}_"
-    + "{@current_toward}_{@current_tenths}_{@visibility.name}_{@seed}"
+pub fn Scenario.code(self) -> Text { @code_parts().join("_") }
+
+fn Scenario.code_parts(self) -> List<Text> {
+  [
+    "{@east}", "{@north}", "{@position_error}", "{@hours_adrift}", "{@wind_from}", "{@wind_knots}",
+    "{@wind_veer}", "{@current_toward}", "{@current_tenths}", @visibility.name, "{@seed}",
+  ]
 }
 
 pub fn Scenario.from_code(code: Str) -> Scenario? {
@@ -70,5 +74,16 @@ pub fn Scenario.from_code(code: Str) -> Scenario? {
     current_tenths: try CurrentTenths.of(try tenths.to_int()),
     visibility: try Visibility.from_name(visibility),
     seed: try Seed.of(try seed.to_int()),
+  }
+}
+
+// Whoever opens a link gets the scenario that it was copied from.
+pub proof fn code_reads_back(scenario: Scenario) {
+  claim Scenario.from_code(scenario.code()) == scenario
+
+  prove every part in scenario.code_parts() { not part.has('_') }
+  prove scenario.code().split('_').list().size == 11
+  prove every i in 0..11 {
+    scenario.code().split('_').list()[i] == scenario.code_parts()[i]
   }
 }
