@@ -1,0 +1,74 @@
+// A long exercise with all four craft, read back from the page and compared with the plain model.
+import json
+import test_tabs { BrowserTab, css }
+import vectors { vec2 }
+import ../helpers { open_chart, percent_in, points_in }
+import ../rules/craft { Craft }
+import ../rules/exercise { Exercise }
+import ../rules/plain_model { chance_of_missing }
+import ../rules/plan { Plan }
+import ../rules/presets { presets }
+import ../rules/search_box { SearchBox }
+
+with test_tabs
+
+const trawler = presets[0].scenario
+
+// The four boxes cross like the spokes of a wheel, and follow the cloud from search to search.
+fn searches() -> List<Plan> {
+  List.filled_by(5, index => {
+    center = vec2(6.0, 2.0) + vec2(4.0, -3.0) * F64(index)
+    Map.of(Craft.all, craft => (craft, SearchBox(center, 30.0, 8.0, 45 * Int(craft))))
+  })
+}
+
+fn open_at_fifth_search() -> BrowserTab {
+  saved = Exercise { scenario: trawler, empty_searches: searches()[..4], plan: searches()[4] }
+  tab = open_chart()
+  tab.store(:local, "exercise", json.encode(saved))
+  tab.reload()
+  tab
+}
+
+// The share of the cloud that the first so many searches would miss.
+fn missed_by(made: Int) -> F64 {
+  earlier = searches()[..made]
+  exercise.wakes_for(trawler).sum(wake => chance_of_missing(wake, trawler, earlier)) / 2000.0
+}
+
+// A chance is shown rounded down to a tenth of a percent, and the rules round to a hundredth.
+fn shows(tab: BrowserTab, selector: Str, chance: F64) -> Bool {
+  -0.02 < 100.0 * chance - percent_in(tab, selector) < 0.12
+}
+
+test "each dot is as faint as all the searches up to the hour that's shown have made it" {
+  set_time_limit(120s)
+  (hour, made) = each((36, 4), (24, 3), (23, 2))
+  tab = open_at_fifth_search()
+  tab.type("Hour shown", "{hour}")
+  expect tab.count(css(".searched")) == 4 * made
+
+  (wakes, earlier) = (exercise.wakes_for(trawler), searches()[..made])
+  for band in 1..=5 {
+    dots = points_in(tab, ".dots.band-{band}", "d")
+    wanted =
+      wakes.filter(wake => (5.0 * chance_of_missing(wake, trawler, earlier)).ceil() == F64(band))
+    expect dots.size == wanted.size
+    for i, wake in wanted { expect (dots[i] - wake.hourly[hour]).length() < 0.0071 }
+    expect tab.attribute(css(".dots.band-{band}"), "stroke-opacity")?.to_float() == F64(band) / 5.0
+  }
+}
+
+test "the fifth search's chance and the log allow for every search before them" {
+  tab = open_at_fifth_search()
+  missed = List.filled_by(6, made => missed_by(made))
+  expect shows(tab, "#chance", 1.0 - missed[5] / missed[4])
+  tab.click("Mark as empty")
+  for row in 1..=5 {
+    cell = "tbody tr:nth-child({row}) td"
+    expect shows(tab, "{cell}:nth-child(4)", 1.0 - missed[row] / missed[row - 1])
+    expect shows(tab, "{cell}:nth-child(5)", 1.0 - missed[row])
+  }
+
+  expect shows(tab, ".debrief b", 1.0 - missed[5])
+}
