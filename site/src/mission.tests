@@ -1,6 +1,6 @@
 import test_tabs { BrowserTab, css, wait }
 import ./helpers {
-  begin_drag, drag, has_corner_at, open_chart, open_with_helicopter, pixel_of, points_in,
+  begin_drag, drag, enter, has_corner_at, open_chart, open_with_helicopter, pixel_of, points_in,
 }
 
 with test_tabs
@@ -73,6 +73,54 @@ test "a later search looks for the raft where it has drifted to" {
   drag(tab, (corner.x + 4.0, corner.y - 4.0), (20.0, -8.0))
   tab.click("Launch search")
   expect tab.is_visible("The helicopter found the raft")
+}
+
+// Lays the plane's box here, so wide that it would see a raft only two times in three.
+fn send_plane_thinly(tab: BrowserTab, center: (F64, F64)) {
+  tab.click("Send the plane")
+  corner = points_in(tab, ".outline", "d")[0]
+  drag(tab, (corner.x + 4.0, corner.y - 4.0), center)
+  enter(tab, "Width (nm)", "20")
+}
+
+test "a craft that misses the raft does so again after an undo, but has new luck in the next search" {
+  tab = open_chart()
+  send_plane_thinly(tab, (13.3, -3.7))
+  tab.click("Launch search")
+  expect tab.is_visible("Search 2 of 5")
+  tab.click("Undo")
+  tab.click("Launch search")
+  expect tab.is_visible("Search 2 of 5")
+
+  send_plane_thinly(tab, (20.3, -8.5))
+  tab.click("Launch search")
+  expect tab.is_visible("The plane found the raft")
+  expect (points_in(tab, ".raft", "transform")[0] - pixel_of(tab, 20.3, -8.5)).length() < 1.0
+}
+
+test "the plan that found the raft can't be changed with the keys" {
+  tab = open_with_helicopter()
+  drag(tab, (4.3, 6.4), (12.0, -2.0))
+
+  // It's launched from another tab, so that this one still has its box selected.
+  open_chart().click("Launch search")
+  expect tab.is_visible("The helicopter found the raft")
+  for key in ["up", "delete", "2"] { tab.press_in(css("#chart"), key) }
+  expect tab.count(css(".box")) == 1 and has_corner_at(tab, 8.0, 2.0)
+}
+
+test "a search isn't marked as empty until its slowest craft is home" {
+  tab = open_with_helicopter()
+  tab.click("Send the lifeboat")
+  tab.set_reduced_motion(false)
+  tab.set_frame_rate(4)
+  tab.click("Launch search")
+
+  // The helicopter is home in under 2 h 30, and the lifeboat in under 5 h.
+  wait(6s)
+  expect tab.has_text(css(".actions .primary"), "Out for 3 h")
+  wait(5s)
+  expect tab.is_visible("Search 2 of 5")
 }
 
 test "a craft under way has gone as far as the clock says" {
