@@ -19,6 +19,8 @@ test "a box can be laid, shaped and recalled with the keyboard alone" {
   expect tab.count(css(".box")) == 0
   tab.press("ctrl+z")
   expect tab.value("Heading (°)") == "355"
+  tab.press("ctrl+shift+z")
+  expect tab.count(css(".box")) == 0
 }
 
 test "Escape ends a drag, though the pointer goes on moving" {

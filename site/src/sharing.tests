@@ -38,6 +38,12 @@ test "work that a link replaces can be brought back" {
   expect has_corner_at(tab, 0.3, 10.4)
 }
 
+test "a link to the scenario that's open leaves its work alone" {
+  tab = open_with_helicopter()
+  tab.visit("/?scenario={presets[0].scenario.code()}")
+  expect has_corner_at(tab, 0.3, 10.4)
+}
+
 test "a broken link says so, and changes nothing" {
   tab = open_with_helicopter()
   tab.visit("/?scenario=0_0_3")

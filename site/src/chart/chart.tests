@@ -11,6 +11,17 @@ test "the last position is marked where the scenario puts it" {
   expect (marked - pixel_of(tab, -6.0, 9.0)).length() < 0.1
 }
 
+test "each base is marked where its craft's routes start" {
+  tab = open_chart()
+  for (name, east, north) in [
+    ("helicopter", -22.0, 26.0), ("plane", 36.0, 28.0), ("cutter", -14.0, -12.0),
+    ("lifeboat", 6.0, 23.5),
+  ] {
+    marked = points_in(tab, ".base.{name}", "transform")[0]
+    expect (marked - pixel_of(tab, east, north)).length() < 0.1
+  }
+}
+
 test "dragging the water pans the chart, and a button brings it back" {
   tab = open_chart()
   start = pixel_of(tab, -20.0, 0.0)

@@ -30,3 +30,11 @@ test "boxes are never drawn over another hour's cloud" {
   tab.click("Send the plane")
   expect tab.count(css(".box")) == 2 and tab.texts(readout)[0] == "Hour 12"
 }
+
+test "looking back leaves a craft's figures as they are for the search" {
+  tab = open_with_helicopter()
+  figures = css(".alone, .product dd, .peak, #covered")
+  planned = tab.texts(figures)
+  tab.type("Hour shown", "3")
+  expect planned.size == 6 and tab.texts(figures) == planned
+}

@@ -59,6 +59,7 @@ test "a box that's out of reach rules nothing out" {
   wakes = wakes_for(far)
   search = Map.of([Craft.lifeboat], craft => (craft, SearchBox(vec2(0.0, -55.0), 9.0, 9.0, 0)))
   expect clouds(far, [search], wakes)[1].all(spot => spot.weight == full_weight)
+  expect log(far, [search], wakes)[0].area == 0.0
 }
 
 test "the running chance is that of the first search, or failing that the second" {
