@@ -82,8 +82,4 @@ pub proof fn code_reads_back(scenario: Scenario) {
   claim Scenario.from_code(scenario.code()) == scenario
 
   prove every part in scenario.code_parts() { not part.has('_') }
-  prove scenario.code().split('_').list().size == 11
-  prove every i in 0..11 {
-    scenario.code().split('_').list()[i] == scenario.code_parts()[i]
-  }
 }
