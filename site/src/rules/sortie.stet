@@ -71,6 +71,10 @@ fn most_tracks(craft: Craft, box: SearchBox) -> Int {
 }
 
 fn route_with(craft: Craft, box: SearchBox, tracks: Int) -> Route? {
+  spec base = craft.limits().base
+  spec meters = route.sum_of_legs([base] + pattern(box, tracks, base) + [base])
+  claim (result is none) == (meters * 60 > Int(craft.knots) * 1852 * craft.endurance)
+
   limits = craft.limits()
   Route.through(pattern(box, tracks, limits.base), limits)
 }
@@ -111,6 +115,10 @@ pub data Timing { out: Int, searching: Int, home: Int, spare: Int }
 pub fn Sortie.timing(self) -> Timing {
   claim result.out >= 0 and result.searching >= 0 and result.home >= 0 and result.spare >= 0
   claim result.out + result.searching + result.home + result.spare == @craft.endurance
+
+  // The time that's shown as spare really is.
+  spec needed = @route.limits.minutes_for(route.length(@route.waypoints))
+  claim result.spare == @craft.endurance - needed
 
   (limits, waypoints) = (@route.limits, @route.waypoints[..])
   arrives = limits.minutes_for(route.length(waypoints[..2]))
