@@ -98,6 +98,24 @@ test "a craft that misses the raft does so again after an undo, but has new luck
   expect (points_in(tab, ".raft", "transform")[0] - pixel_of(tab, 20.3, -8.5)).length() < 1.0
 }
 
+// Lays the helicopter's box here, so small that it would miss a raft only one time in 25.
+fn send_helicopter_tightly(tab: BrowserTab, center: (F64, F64), side: Str) {
+  tab.click("Send the helicopter")
+  corner = points_in(tab, ".outline", "d")[0]
+  drag(tab, (corner.x + 4.0, corner.y - 4.0), center)
+  for field in ["Length (nm)", "Width (nm)"] { enter(tab, field, side) }
+}
+
+test "the raft isn't left in water that marking a search as empty has all but ruled out" {
+  tab = open_chart()
+  send_helicopter_tightly(tab, (13.3, -3.7), "5")
+  tab.click("Mark as empty")
+  send_helicopter_tightly(tab, (20.3, -8.5), "1")
+  expect tab.texts(css("#chance")) == ["0.0%"]
+  tab.click("Launch search")
+  expect tab.is_visible("Search 3 of 5")
+}
+
 test "the plan that found the raft can't be changed with the keys" {
   tab = open_with_helicopter()
   drag(tab, (4.3, 6.4), (12.0, -2.0))
