@@ -1,5 +1,6 @@
 import vectors { vec2 }
 import ./cloud { Spot }
+import ./plan { Plan }
 import ./samples { flat_calm }
 import ./search_box { SearchBox }
 
@@ -24,6 +25,46 @@ test "over many seeds, the raft is found as often as the plan's chance says" {
 
   // Three standard deviations of 2000 tries come to about 3%.
   expect (found * certain / 2000 - stated).abs() < 330
+}
+
+// Each search overlaps the one before, and takes in some new water.
+fn nth_search(index: Int) -> Plan {
+  craft: Craft = if index % 2 == 0 { :helicopter } else { :plane }
+  Map.of([craft], sent => (sent, SearchBox(vec2(F64(index) - 2.0, 0.0), 12.0, 9.0, 0)))
+}
+
+fn is_found(planned: Exercise, wakes: [Wake]) -> Bool {
+  sighting(planned, real_wake(planned.scenario, wakes).at(F64(planned.hour()))) is not none
+}
+
+type Step = mark | launch
+
+test "every launch has its stated chance, whether earlier searches were launched or marked" {
+  set_time_limit(120s)
+  steps = [each(Step.all), each(Step.all), each(Step.all), each(Step.all), Step.launch]
+  wakes = exercise.wakes_for(flat_calm)[..100]
+  searches = List.filled_by(5, index => nth_search(index))
+  var tried = [0; 5], found = [0; 5]
+  for seed in 1..=1500 {
+    var played = Exercise { scenario: Scenario { ..flat_calm, seed } }
+    for index, step in steps {
+      played.plan = searches[index]
+      if step == :launch { tried[index] += 1 }
+      if step == :launch and is_found(played, wakes) {
+        found[index] += 1
+        break
+      }
+
+      played.mark_empty()
+    }
+  }
+
+  for index, entry in exercise.log(flat_calm, searches, wakes) {
+    stated = F64(entry.chance) / F64(certain)
+    deviation = (stated * (1.0 - stated) * F64(tried[index])).sqrt()
+    expect steps[index] == :mark or tried[index] > 200
+    expect F64(found[index]).is_near(stated * F64(tried[index]), 3.5 * deviation)
+  }
 }
 
 test "a raft outside every box is never spotted" {
