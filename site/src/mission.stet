@@ -10,7 +10,7 @@ pub var minutes: F64? = none
 var is_hurried = false
 
 pub live is_under_way = @minutes is not none
-pub live real_wake = truth.real_wake(desk.scenario, desk.wakes)
+pub live real_wake = truth.real_wake(desk.scenario, desk.empty_searches, desk.wakes)
 
 pub action launch() {
   skip if running

@@ -5,16 +5,27 @@ import ./chance { certain }
 import ./craft { Craft }
 import ./drift { Wake }
 import ./exercise { Exercise }
-import ./plan
+import ./plan { Plan }
 import ./scenario { Scenario, Seed }
 import ./sea { Point }
 import ./sortie { Sortie }
 
 pub data Sighting { craft: Craft, minutes_out: F64 }
 
-pub fn real_wake(scenario: Scenario, wakes: [Wake]) -> Wake uses nothing {
+// A search may have been marked as empty though it would have seen the raft. The raft is then drawn
+// again, from the cloud that the search left, so that it's always as likely to be at each point as
+// the chart says.
+pub fn real_wake(scenario: Scenario, empty_searches: [Plan], wakes: [Wake]) -> Wake uses nothing {
   var rng = random.new(-scenario.seed)
-  wakes[rng.below(wakes.size)]
+  var real = rng.below(wakes.size)
+  for index, search in empty_searches {
+    earlier = Exercise { scenario, empty_searches: copy empty_searches[..index], plan: search }
+    if sighting(earlier, wakes[real].at(F64(earlier.hour()))) is none { continue }
+    left = exercise.clouds(scenario, empty_searches, wakes)[index + 1]
+    real = rng.weighted(left.map(spot => F64(spot.weight))) else panic("every weight is positive")
+  }
+
+  wakes[real]
 }
 
 // The first craft of the exercise's plan to spot a raft at this position, if any does.

@@ -1,6 +1,5 @@
 import vectors { vec2 }
 import ./cloud { Spot }
-import ./plan { Plan }
 import ./samples { flat_calm }
 import ./search_box { SearchBox }
 
@@ -16,7 +15,7 @@ test "over many seeds, the raft is found as often as the plan's chance says" {
   var found = 0
   for seed in 1..=2000 {
     scenario = Scenario { ..flat_calm, seed }
-    raft = real_wake(scenario, wakes).at(10.0)
+    raft = real_wake(scenario, [], wakes).at(10.0)
     if sighting(two_aircraft(scenario), raft) is not none { found += 1 }
   }
 
@@ -34,7 +33,8 @@ fn nth_search(index: Int) -> Plan {
 }
 
 fn is_found(planned: Exercise, wakes: [Wake]) -> Bool {
-  sighting(planned, real_wake(planned.scenario, wakes).at(F64(planned.hour()))) is not none
+  wake = real_wake(planned.scenario, planned.empty_searches, wakes)
+  sighting(planned, wake.at(F64(planned.hour()))) is not none
 }
 
 type Step = mark | launch
@@ -64,6 +64,20 @@ test "every launch has its stated chance, whether earlier searches were launched
     deviation = (stated * (1.0 - stated) * F64(tried[index])).sqrt()
     expect steps[index] == :mark or tried[index] > 200
     expect F64(found[index]).is_near(stated * F64(tried[index]), 3.5 * deviation)
+  }
+}
+
+test "a search that really misses the raft leaves it where it is" {
+  wakes = exercise.wakes_for(flat_calm)[..100]
+  for seed in 1..=100 {
+    var played = Exercise { scenario: Scenario { ..flat_calm, seed } }
+    for index in 0..5 {
+      played.plan = nth_search(index)
+      before = real_wake(played.scenario, played.empty_searches, wakes)
+      would_find = is_found(played, wakes)
+      played.mark_empty()
+      expect would_find or real_wake(played.scenario, played.empty_searches, wakes) == before
+    }
   }
 }
 
