@@ -87,3 +87,21 @@ test "the fifth empty search ends the exercise" {
 
   expect exercise.stage == :called_off and exercise.empty_searches.size == 5
 }
+
+test "a search of the whole of a beached cloud has the same chance every time" {
+  beached = Scenario {
+    ..flat_calm,
+    east: -30,
+    north: 12,
+    position_error: 1,
+    current_toward: 330,
+    current_tenths: 25,
+  }
+
+  box = SearchBox(vec2(-32.5, 15.5), 12.0, 4.0, 50)
+  search = Map.of([Craft.helicopter, Craft.plane], craft => (craft, box))
+
+  // Their coverages are 4 and 1.6, and 1 - e^-5.6 is 99.63%.
+  expect log(beached, List.filled(5, search), wakes_for(beached)).map(entry => entry.chance)
+    == [9963; 5]
+}
