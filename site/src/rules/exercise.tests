@@ -1,5 +1,6 @@
 import vectors { vec2 }
-import ./chance { full_weight }
+import ./chance { Detection, full_weight }
+import ./cloud { Sweep }
 import ./craft { Craft }
 import ./plain_model { chance_of_missing }
 import ./samples { Sketch, flat_calm }
@@ -104,4 +105,16 @@ test "a search of the whole of a beached cloud has the same chance every time" {
   // Their coverages are 4 and 1.6, and 1 - e^-5.6 is 99.63%.
   expect log(beached, List.filled(5, search), wakes_for(beached)).map(entry => entry.chance)
     == [9963; 5]
+}
+
+test "rounding never shows in a chance, however thorough an exercise's searches are" (
+  detections: [Detection; most_searches],
+) {
+  box = SearchBox(vec2(0.0, 0.0), 1.0, 1.0, 0)
+  var spots: List<Spot> = [Spot { position: box.center() }]
+  for detection in detections {
+    sweep = Sweep { footprint: box.footprint(), detection }
+    expect cloud.chance_of_success(spots, [sweep]) == detection
+    spots = cloud.after_empty_search(spots, [sweep])
+  }
 }
