@@ -24,7 +24,8 @@ fn bands(spots: [Spot]) -> Map<Int, List<Point>> {
   var found = Map<Int, List<Point>>()
   heaviest = spots.map(spot => spot.weight).max() else return found
   for spot in spots {
-    found.get_or_insert((spot.weight * band_count).ceil_div(heaviest), []).push(spot.position)
+    band = Int((spot.weight * band_count + heaviest - 1) / heaviest)
+    found.get_or_insert(band, []).push(spot.position)
   }
 
   found

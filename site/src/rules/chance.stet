@@ -9,8 +9,9 @@ pub type Chance = Int where 0 <= it <= certain
 pub type Detection = Int where 0 <= it < certain
 
 // How much a point is still believed in. It starts full, and no search rules it out altogether.
-pub const full_weight = 100_000_000
-pub type Weight = Int where 1 <= it <= full_weight
+// Each of an exercise's five searches uses up four of these zeros, so none of them has to round.
+pub const full_weight: i128 = 1_0000_0000_0000_0000_0000
+pub type Weight = i128 where 1 <= it <= full_weight
 
 // Koopman's formula for a random search. Coverage is the sweep width over the track spacing.
 pub fn detection_at(coverage: F64) -> Detection {
@@ -32,5 +33,7 @@ pub fn after_miss(weight: Weight, detection: Detection) -> Weight {
   claim result <= weight
   claim if detection == 0 { result == weight }
 
+  // Most points are in no box, and an i128 is slow to divide.
+  if detection == 0 { return weight }
   weight - weight * detection / certain
 }

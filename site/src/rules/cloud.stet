@@ -69,7 +69,7 @@ pub fn after_empty_search(spots: [Spot], sweeps: [Sweep]) -> List<Spot> {
   spots.map(spot => Spot { ..spot, weight: spot.weight_after(sweeps) })
 }
 
-pub fn total_weight(spots: [Spot]) -> Int { spots.sum(spot => spot.weight) }
+pub fn total_weight(spots: [Spot]) -> i128 { spots.sum(spot => spot.weight) }
 
 // The chance that the sweeps find the raft, which is the share of the weight that they'd remove.
 pub fn chance_of_success(spots: [Spot], sweeps: [Sweep]) -> Chance {
@@ -77,7 +77,7 @@ pub fn chance_of_success(spots: [Spot], sweeps: [Sweep]) -> Chance {
   spec left = spots.sum(spot => spot.weight_after(sweeps))
   claim if whole > 0 { result == (whole - left) * certain / whole }
 
-  var found = 0, total = 0
+  var found: i128 = 0, total: i128 = 0
   for i, spot in spots {
     invariant total == spots[..i].sum(earlier => earlier.weight)
     invariant total - found == spots[..i].sum(earlier => earlier.weight_after(sweeps))
@@ -95,7 +95,7 @@ pub fn containment(spots: [Spot], sweeps: [Sweep]) -> Chance {
   spec held = spots.sum(spot => if is_searched(spot.position, sweeps) { spot.weight } else { 0 })
   claim if whole > 0 { result == held * certain / whole }
 
-  var inside = 0, total = 0
+  var inside: i128 = 0, total: i128 = 0
   for spot in spots {
     if sweeps.any(sweep => sweep.footprint.covers(spot.position)) { inside += spot.weight }
     total += spot.weight
@@ -110,8 +110,11 @@ pub fn chance_so_far(spots: [Spot]) -> Chance {
   spec left = spots.sum(spot => spot.weight)
   claim if at_first > 0 { result == (at_first - left) * certain / at_first }
 
-  var gone = 0, total = 0
-  for spot in spots {
+  var gone: i128 = 0, total: i128 = 0
+  for i, spot in spots {
+    invariant total == i * full_weight
+    invariant total - gone == spots[..i].sum(earlier => earlier.weight)
+
     gone += full_weight - spot.weight
     total += full_weight
   }
@@ -120,9 +123,9 @@ pub fn chance_so_far(spots: [Spot]) -> Chance {
 }
 
 // Every caller has to prove that its part is within the whole, so nothing needs to be clamped.
-fn share(part: Int, whole: Int) -> Int {
+fn share(part: i128, whole: i128) -> Int {
   proved require 0 <= part <= whole
   claim 0 <= result <= certain
 
-  if whole == 0 { 0 } else { part * certain / whole }
+  if whole == 0 { 0 } else { Int(part * certain / whole) }
 }
