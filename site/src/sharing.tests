@@ -49,3 +49,10 @@ test "a broken link says so, and changes nothing" {
   tab.visit("/?scenario=0_0_3")
   expect tab.is_visible("That link's scenario couldn't be read.") and has_corner_at(tab, 0.3, 10.4)
 }
+
+test "a link that's opened in a new tab, and closed again, doesn't wipe the exercise" {
+  tab = open_with_helicopter()
+  tab.click("Mark as empty")
+  open_chart("/?scenario=0_0_3_12_290_18_3_100_8_fog_1").close()
+  expect tab.is_visible("Search 2 of 5")
+}
