@@ -1,5 +1,5 @@
-import test_tabs { css, open_blank_tab }
-import ./helpers { has_corner_at, open_chart, open_with_helicopter, points_in }
+import test_tabs { BrowserTab, css, open_blank_tab }
+import ./helpers { drag, enter, has_corner_at, open_chart, open_with_helicopter, points_in }
 import ./rules/drift
 import ./rules/presets { presets }
 
@@ -55,4 +55,30 @@ test "a link that's opened in a new tab, and closed again, doesn't wipe the exer
   tab.click("Mark as empty")
   open_chart("/?scenario=0_0_3_12_290_18_3_100_8_fog_1").close()
   expect tab.is_visible("Search 2 of 5")
+}
+
+type Work = box | search | raft_found | weather | case_number
+
+fn open_with(work: Work) -> BrowserTab {
+  tab = open_chart()
+  tab.click(if work is :weather | :case_number { "Scenario" } else { "Send the helicopter" })
+  match work {
+    :box => {}
+    :search => tab.click("Mark as empty")
+    :raft_found => {
+      drag(tab, (4.3, 6.4), (12.0, -2.0))
+      tab.click("Launch search")
+    }
+    :weather => tab.type("Wind speed", "33")
+    :case_number => enter(tab, "Case number", "7")
+  }
+
+  tab
+}
+
+test "no kind of work is replaced just by opening a link" {
+  tab = open_with(each(Work.all))
+  saved = tab.stored(:local, "exercise") else panic("nothing was saved")
+  tab.visit("/?scenario={presets[1].scenario.code()}")
+  expect tab.stored(:local, "exercise") == saved
 }
