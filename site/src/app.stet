@@ -1,3 +1,4 @@
+import widgets/dialog
 import widgets/toasts
 import widgets/tooltips
 import ./chart/chart { Chart }
@@ -8,8 +9,8 @@ import ./sharing
 import ./top_bar { TopBar }
 
 task start {
-  sharing.open_link()
   desk.replay(0.0)
+  await sharing.open_link()
 }
 
 view Page() {
@@ -19,6 +20,7 @@ view Page() {
       <Chart/>
       <Sidebar/>
     </main>
+    <dialog.ConfirmDialog/>
     <toasts.ToastList/>
     <tooltips.Tooltips/>
   </div>

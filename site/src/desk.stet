@@ -16,6 +16,9 @@ const first_exercise = Exercise { scenario: presets[0].scenario }
 live saved = storage.slot("exercise", first_exercise, on.outside_change: follow_other_tab())
 live kept = @saved.value
 
+// Whether there's anything on the desk but one of the page's own exercises, untouched.
+pub live has_work = presets.all(preset => @kept != Exercise { scenario: preset.scenario })
+
 var history = undo.History<Exercise>.new()
 pub live can_undo = @history.can_undo()
 pub live can_redo = @history.can_redo()

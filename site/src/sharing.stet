@@ -1,6 +1,7 @@
 // Links that give someone else the same scenario, and so the same cloud and the same hidden raft.
 import browser
 import router
+import widgets/dialog
 import widgets/toasts
 import ./desk
 import ./rules/scenario { Scenario }
@@ -23,5 +24,19 @@ pub fn open_link() {
   router.replace("/")
   linked = Scenario.from_code(code)
     else return toasts.show("That link's scenario couldn't be read.", kind: :warning)
-  if linked != desk.scenario { desk.begin(linked) }
+  if linked == desk.scenario { return }
+  if desk.has_work and not await agrees_to_replace() { return }
+  desk.begin(linked)
+}
+
+// Someone who follows a link doesn't expect to lose anything, and Undo lasts only as long as its
+// tab.
+fn agrees_to_replace() -> Bool {
+  await dialog.confirm(
+    "Open this link's scenario?",
+    detail: "It will replace your exercise, in every tab of this browser.",
+    accept: "Replace my exercise",
+    decline: "Keep my exercise",
+    is_destructive: true,
+  )
 }

@@ -33,6 +33,7 @@ test "an old link draws every raft where the same rules put it outside a browser
 test "work that a link replaces can be brought back" {
   tab = open_with_helicopter()
   tab.visit("/?scenario=0_0_3_12_290_18_3_100_8_fog_1")
+  tab.click("Replace my exercise")
   expect tab.is_visible("Your own scenario") and tab.count(css(".box")) == 0
   tab.click("Undo")
   expect has_corner_at(tab, 0.3, 10.4)
@@ -81,4 +82,6 @@ test "no kind of work is replaced just by opening a link" {
   saved = tab.stored(:local, "exercise") else panic("nothing was saved")
   tab.visit("/?scenario={presets[1].scenario.code()}")
   expect tab.stored(:local, "exercise") == saved
+  tab.click("Keep my exercise")
+  expect tab.stored(:local, "exercise") == saved and tab.address() == "/"
 }
