@@ -44,6 +44,16 @@ test "another tab's work is shown, and can't be undone or dragged over from here
   expect first.is_disabled("Undo")
 }
 
+test "a case number that's half typed doesn't erase a search that another tab makes" {
+  first = open_with_helicopter()
+  second = open_chart()
+  first.click("Scenario")
+  first.type("Case number", "7")
+  second.click("Mark as empty")
+  first.click("Plan")
+  expect first.is_visible("Search 2 of 5") and second.is_visible("Search 2 of 5")
+}
+
 test "the page works when storage is full" {
   tab = open_chart()
   tab.set_storage_full(true)
