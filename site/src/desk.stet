@@ -97,9 +97,7 @@ pub fn keep_trial() { keep(@current) }
 pub fn drop_trial() { @trial = none }
 
 pub fn try_box(craft: Craft, box: SearchBox) {
-  var next = @kept
-  next.plan[craft] = box
-  @trial = next
+  @trial = @kept.with_box(craft, box)
   select(craft)
 }
 
@@ -115,14 +113,10 @@ pub fn send(craft: Craft) {
   }
 }
 
-pub fn recall(craft: Craft) {
-  var next = @kept
-  _ = next.plan.swap_remove(craft)
-  keep(next)
-}
+pub fn recall(craft: Craft) { keep(@kept.with_box(craft, none)) }
 
 pub fn try_scenario(changed: Scenario) {
-  @trial = Exercise { scenario: changed, plan: @kept.plan }
+  @trial = @kept.with_scenario(changed)
   playback.rest_at(none)
 }
 

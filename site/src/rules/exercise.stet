@@ -8,6 +8,7 @@ import ./craft { Craft }
 import ./drift { Wake }
 import ./plan { Plan }
 import ./scenario { Scenario }
+import ./search_box { SearchBox }
 
 pub const most_searches = 5
 
@@ -51,6 +52,37 @@ pub fn Exercise.can_search(self) -> Bool {
   claim result == (@stage == :planning and plan.sorties(@plan).size > 0)
 
   @stage == :planning and not plan.sorties(@plan).is_empty()
+}
+
+pub fn Exercise.has_begun(self) -> Bool { @stage != :planning or not @empty_searches.is_empty() }
+
+// Every search that had been made is still there, unchanged and over the same cloud.
+spec fn keeps_searches(before: Exercise, after: Exercise) -> Bool {
+  identical(after.searches_made(), before.searches_made())
+    and (after.scenario == before.scenario or before.searches_made().is_empty())
+}
+
+pub fn Exercise.with_scenario(self, scenario: Scenario) -> Exercise {
+  claim keeps_searches(self, result)
+  claim if not @has_begun() { identical(result, Exercise { ..self, scenario }) }
+
+  Exercise { scenario, plan: @plan }
+}
+
+// Gives a craft a box, or with none, recalls it.
+pub fn Exercise.with_box(self, craft: Craft, box: SearchBox?) -> Exercise {
+  claim keeps_searches(self, result)
+  claim identical(result, Exercise { ..self, plan: result.plan })
+  claim every any_craft: Craft {
+    identical(
+      result.plan.get(any_craft),
+      if any_craft == craft and @stage == :planning { box } else { @plan.get(any_craft) },
+    )
+  }
+
+  var next = self
+  if box is some(laid) { next.plan[craft] = laid } else { _ = next.plan.swap_remove(craft) }
+  next
 }
 
 // Records that the plan found nothing, and moves on to the next search, if there's to be one.
