@@ -21,7 +21,7 @@ fn choose(chosen: Scenario) {
 }
 
 pub view Briefing() {
-  live has_begun = not desk.log.is_empty()
+  live has_begun = desk.current.has_begun()
 
   <div class="presets">
     for preset in presets {

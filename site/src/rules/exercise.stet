@@ -66,7 +66,7 @@ pub fn Exercise.with_scenario(self, scenario: Scenario) -> Exercise {
   claim keeps_searches(self, result)
   claim if not @has_begun() { identical(result, Exercise { ..self, scenario }) }
 
-  Exercise { scenario, plan: @plan }
+  if @has_begun() { self } else { Exercise { ..self, scenario } }
 }
 
 // Gives a craft a box, or with none, recalls it.
@@ -80,6 +80,7 @@ pub fn Exercise.with_box(self, craft: Craft, box: SearchBox?) -> Exercise {
     )
   }
 
+  if @stage != :planning { return self }
   var next = self
   if box is some(laid) { next.plan[craft] = laid } else { _ = next.plan.swap_remove(craft) }
   next
