@@ -63,3 +63,14 @@ test "a box that's under the selected one can be picked up by its badge" {
   drag(tab, (4.3, 6.4), (-5.7, 6.4))
   expect has_corner_at(tab, -9.7, 10.4)
 }
+
+test "a width that has been typed is kept when a finger taps another craft's box" {
+  tab = open_with_helicopter()
+  tab.click("Send the plane")
+  tab.type("Width (nm)", "10")
+  badge = pixel_of(tab, 4.3, 6.4)
+  tab.finger_down(chart, badge.x, badge.y)
+  tab.finger_up()
+  tab.click("Plane")
+  expect tab.value("Width (nm)") == "10"
+}
