@@ -1,4 +1,4 @@
-import test_tabs { css }
+import test_tabs { css, open_blank_tab }
 
 import ../helpers {
   begin_drag, chart, drag, enter, has_corner_at, open_with_helicopter, pixel_of, point_at,
@@ -73,4 +73,36 @@ test "a width that has been typed is kept when a finger taps another craft's box
   tab.finger_up()
   tab.click("Plane")
   expect tab.value("Width (nm)") == "10"
+}
+
+test "a finger leaves the same boxes as a mouse does, whatever was being typed" {
+  set_time_limit(120s)
+  field = each("Length (nm)", "Width (nm)", "Heading (°)")
+
+  // These are on the other craft's box, on the field's own box, and on the water.
+  east = each(4.3, 12.2, -20.0)
+  pixels = each(0.0, 80.0)
+  [by_mouse, by_finger] = [false, true].map(is_finger => {
+    tab = open_blank_tab(browser: "finger {is_finger}")
+    tab.set_reduced_motion(true)
+    tab.visit("/")
+    for key in ["1", "2"] { tab.press(key) }
+    tab.type(field, "10")
+    start = pixel_of(tab, east, 6.4)
+    (x, y) = (start.x.round(), start.y.round())
+    if is_finger {
+      tab.finger_down(chart, x, y)
+      tab.finger_move(chart, x + pixels, y)
+      tab.finger_up()
+    } else {
+      tab.point_at(chart, x, y)
+      tab.pointer_down()
+      tab.point_at(chart, x + pixels, y)
+      tab.pointer_up()
+    }
+
+    tab.stored(:local, "exercise")
+  }) else panic("two were asked for")
+
+  expect by_mouse is not none and by_finger == by_mouse
 }
