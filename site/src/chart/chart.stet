@@ -30,7 +30,7 @@ pub view Chart() {
       aria-label="The cloud of places where the raft might be"
       tabindex="0"
       on.keydown={keys.nudge_box(event)}
-      on.pointerdown={pointer.press(event)}
+      on.pointerdown={await pointer.press(event)}
       on.pointermove={pointer.move(event)}
       on.pointerup={pointer.lift(event)}
       on.pointercancel={pointer.cancel(event)}

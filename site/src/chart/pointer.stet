@@ -1,5 +1,6 @@
 // What a mouse or a finger does on the chart. It drags a box if it lands on one, and otherwise
 // pans.
+import browser
 import extra/gestures
 
 import ../desk
@@ -22,6 +23,14 @@ pub fn press(event: PointerEvent) {
 
   // A second finger turns a drag into a pinch.
   let_go()
+
+  // A mouse makes a field hand over its entry first, but a finger doesn't, and picking up another
+  // box would close the field's card.
+  if event.touch or event.pen {
+    document.active_element?.blur()
+    await next_draw()
+  }
+
   if @pointers.count() == 1 and handles.are_shown { pick_up(event) }
 }
 

@@ -1,7 +1,8 @@
-import test_tabs { css, open_blank_tab }
+import test_tabs { css }
 
 import ../helpers {
-  begin_drag, chart, drag, enter, has_corner_at, open_with_helicopter, pixel_of, point_at,
+  begin_drag, chart, drag, enter, has_corner_at, open_chart, open_with_helicopter, pixel_of,
+  point_at,
 }
 
 with test_tabs
@@ -82,10 +83,8 @@ test "a finger leaves the same boxes as a mouse does, whatever was being typed" 
   // These are on the other craft's box, on the field's own box, and on the water.
   east = each(4.3, 12.2, -20.0)
   pixels = each(0.0, 80.0)
+  tab = open_chart()
   [by_mouse, by_finger] = [false, true].map(is_finger => {
-    tab = open_blank_tab(browser: "finger {is_finger}")
-    tab.set_reduced_motion(true)
-    tab.visit("/")
     for key in ["1", "2"] { tab.press(key) }
     tab.type(field, "10")
     start = pixel_of(tab, east, 6.4)
@@ -101,7 +100,9 @@ test "a finger leaves the same boxes as a mouse does, whatever was being typed" 
       tab.pointer_up()
     }
 
-    tab.stored(:local, "exercise")
+    saved = tab.stored(:local, "exercise")
+    for key in ["1", "delete", "2", "delete"] { tab.press_in(chart, key) }
+    saved
   }) else panic("two were asked for")
 
   expect by_mouse is not none and by_finger == by_mouse
