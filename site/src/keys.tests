@@ -1,5 +1,7 @@
 import test_tabs { css, role }
-import ./helpers { begin_drag, has_corner_at, open_chart, open_with_helicopter, point_at }
+import ./helpers {
+  begin_drag, chart, has_corner_at, open_chart, open_with_helicopter, pixel_of, point_at,
+}
 
 with test_tabs
 
@@ -47,4 +49,20 @@ test "keys do nothing behind the help" {
   tab.press("1")
   tab.click("Close")
   expect tab.count(role(:dialog)) == 0 and tab.count(css(".box")) == 0
+}
+
+test "the keys pan the chart, whether or not a box is selected" {
+  tab = if each(true, false) { open_with_helicopter() } else { open_chart() }
+  saved = tab.stored(:local, "exercise")
+
+  // To look north, the sea moves down the screen.
+  for (key, across, down) in [
+    ("w", 0.0, 80.0), ("a", 80.0, 0.0), ("s", 0.0, -80.0), ("d", -80.0, 0.0),
+  ] {
+    before = pixel_of(tab, 0.0, 0.0)
+    tab.press_in(chart, key)
+    expect (pixel_of(tab, 0.0, 0.0) - before - vec2(across, down)).length() < 0.01
+  }
+
+  expect tab.stored(:local, "exercise") == saved
 }
