@@ -16,7 +16,10 @@ pub view Help(on.close) {
     <details>
       <summary>"Keyboard"</summary>
       <div class="columns">
-        <shortcuts.Sheet commands={keys.orders}/>
+        <div class="stack">
+          <shortcuts.Sheet commands={keys.orders}/>
+          <shortcuts.Sheet commands={keys.pans}/>
+        </div>
         <shortcuts.Sheet commands={keys.nudges}/>
       </div>
     </details>

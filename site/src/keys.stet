@@ -1,9 +1,11 @@
 // The keyboard's commands.
 import vectors { vec2 }
 import widgets/shortcuts { Command }
+import ./chart/camera
 import ./desk
 import ./mission
 import ./rules/craft { Craft }
+import ./rules/sea { Point }
 import ./rules/search_box { SearchBox }
 
 pub type Order = choose(Craft) | undo | redo | let_go
@@ -31,6 +33,13 @@ pub const nudges: List<Command<Nudge>> = [
   Command { id: :turn(-5), label: "Turn it left", keys: "q" },
   Command { id: :turn(5), label: "Turn it right", keys: "e" },
   Command { id: :recall, label: "Recall its craft", keys: "delete" },
+]
+
+pub const pans: List<Command<Point>> = [
+  Command { id: vec2(0.0, 1.0), label: "Pan the chart north", keys: "w" },
+  Command { id: vec2(0.0, -1.0), label: "Pan it south", keys: "s" },
+  Command { id: vec2(-1.0, 0.0), label: "Pan it west", keys: "a" },
+  Command { id: vec2(1.0, 0.0), label: "Pan it east", keys: "d" },
 ]
 
 var listener = shortcuts.Listener()
@@ -62,4 +71,9 @@ pub fn nudge_box(event: KeyEvent) {
     :turn(degrees) => desk.set_box(craft, box.turned_by(degrees))
     :recall => desk.recall(craft)
   }
+}
+
+// These work only on the chart, where the arrows are taken by the selected box.
+pub fn pan_chart(event: KeyEvent) {
+  if @listener.press(event, pans) is some(direction) { camera.pan(direction) }
 }

@@ -19,6 +19,8 @@ const margin = vec2(90.0, 140.0)
 // More of those are along the bottom, so the picture sits this many pixels above the middle.
 const lift = 20.0
 
+const pan_pixels = 80.0
+
 pub type Framing = automatic | cloud | everything | fixed(Placement)
 
 var framing = Framing.automatic
@@ -72,3 +74,7 @@ pub fn follow(motion: Motion) {
 }
 
 pub fn zoom(scale: F64) { follow(Motion { x: @size.x / 2.0, y: @size.y / 2.0, scale }) }
+
+pub fn pan(toward: Point) {
+  follow(Motion { x: 0.0, y: 0.0, dx: -toward.x * pan_pixels, dy: toward.y * pan_pixels })
+}

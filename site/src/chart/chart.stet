@@ -29,7 +29,10 @@ pub view Chart() {
       role="group"
       aria-label="The cloud of places where the raft might be"
       tabindex="0"
-      on.keydown={keys.nudge_box(event)}
+      on.keydown={
+        keys.nudge_box(event)
+        keys.pan_chart(event)
+      }
       on.pointerdown={await pointer.press(event)}
       on.pointermove={pointer.move(event)}
       on.pointerup={pointer.lift(event)}
