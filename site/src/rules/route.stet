@@ -91,6 +91,9 @@ pub fn Route.minutes(self) -> Int {
   // Even rounded up, the time that the trainee is shown never leaves a crew out of fuel.
   claim result <= @limits.endurance
 
+  // Nor is it less than the route takes.
+  claim result * @limits.knots * 1852 >= sum_of_legs(@waypoints) * 60
+
   @limits.minutes_for(length(@waypoints))
 }
 

@@ -120,6 +120,12 @@ pub fn Sortie.timing(self) -> Timing {
   spec needed = @route.limits.minutes_for(route.length(@route.waypoints))
   claim result.spare == @craft.endurance - needed
 
+  // The trips out and home are shown to within a minute, so neither is passed off as searching.
+  spec stops = @route.waypoints
+  spec trip_home = route.distance(stops[stops.size - 2], stops[stops.size - 1])
+  claim result.out == @route.limits.minutes_for(route.distance(stops[0], stops[1]))
+  claim 0 <= @route.limits.minutes_for(trip_home) - result.home <= 1
+
   (limits, waypoints) = (@route.limits, @route.waypoints[..])
   arrives = limits.minutes_for(route.length(waypoints[..2]))
   leaves = limits.minutes_for(route.length(waypoints[..waypoints.size - 1]))
