@@ -64,7 +64,9 @@ spec fn keeps_searches(before: Exercise, after: Exercise) -> Bool {
 
 pub fn Exercise.with_scenario(self, scenario: Scenario) -> Exercise {
   claim keeps_searches(self, result)
-  claim if not @has_begun() { identical(result, Exercise { ..self, scenario }) }
+  claim if @stage == :planning and @searches_made().is_empty() {
+    identical(result, Exercise { ..self, scenario })
+  }
 
   if @has_begun() { self } else { Exercise { ..self, scenario } }
 }
