@@ -59,6 +59,18 @@ test "the cloud starts as wide as the position's error, and spreads" {
   expect (found / variance).is_near(1.0, 0.1)
 }
 
+fn linked(code: Str) -> Scenario { Scenario.from_code(code) else panic("that isn't a code") }
+
+// How far a point is due south of the shoreline.
+fn offing(point: Point) -> F64 { sea.shoreline(point.x) - point.y }
+
+test "an offshore gale starts no raft on the beach, and leaves few there" {
+  rafts = wakes(linked("-30_12_10_12_320_40_0_100_8_clear_1107"), 13)
+  expect rafts.count(wake => wake.at(0.0) == wake.at(1.0)) == 0
+  expect rafts.count(wake => offing(wake.at(0.0)) <= 0.5) < 100
+  expect rafts.count(wake => wake.at(12.0) == wake.at(13.0)) < 20
+}
+
 test "rafts that are blown ashore stay at the water's edge" {
   onshore = Scenario { ..flat_calm, north: 12, wind_from: 180, wind_knots: 45, current_tenths: 25 }
   for wake in wakes(onshore, 24) {
