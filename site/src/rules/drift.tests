@@ -71,6 +71,50 @@ test "an offshore gale starts no raft on the beach, and leaves few there" {
   expect rafts.count(wake => wake.at(12.0) == wake.at(13.0)) < 20
 }
 
+// The same weather, from a last position that's only a few miles off the coast.
+fn inshore(scenario: Scenario) -> Scenario { Scenario { ..scenario, north: 12 } }
+
+// The offings of 20,000 starts from the scenario's spread, leaving out those that are on land.
+fn offings_afloat(scenario: Scenario) -> List<F64> {
+  var rng = random.new(0)
+  List
+    .filled_by(20_000, _ => vec2(rng.normal(), rng.normal()) * F64(scenario.position_error))
+    .map(error => offing(scenario.last_position() + error))
+    .filter(miles => miles >= 0.0)
+}
+
+test "starts have the position's spread over the water, right up to the shore" (given: Scenario) {
+  scenario = inshore(given)
+  (starts, wanted) = (positions(scenario, 0).map(offing), offings_afloat(scenario))
+  expect starts.all(miles => miles >= 0.0)
+  for within in [0.1, 0.5, 2.0, 5.0, 10.0, 20.0] {
+    share = F64(wanted.count(miles => miles < within)) / F64(wanted.size)
+
+    // This is five standard deviations of the count, and a little more for a share that's tiny.
+    allowed = 5.0 * (2000.0 * share * (1.0 - share)).sqrt() + 5.0
+    expect F64(starts.count(miles => miles < within)).is_near(2000.0 * share, allowed)
+  }
+}
+
+fn first_starts(scenario: Scenario) -> List<Point> {
+  quirks_for(scenario.seed)
+    .map(quirks => scenario.last_position() + quirks.start_error * F64(scenario.position_error))
+}
+
+test "a raft whose first start is on water keeps it" (given: Scenario) {
+  scenario = inshore(given)
+  starts = positions(scenario, 0)
+  for i, first in first_starts(scenario) { expect (starts[i] == first) == (offing(first) >= 0.0) }
+}
+
+test "with a vague position, 1,880 of the trawler's rafts have their recorded starts" {
+  vague = Scenario { ..presets[0].scenario, position_error: 10 }
+  starts = positions(vague, 0)
+  kept = first_starts(vague).filter(first => starts.has(first))
+  expect kept.size == 1880 and (middle(kept) - vec2(-5.851729, 7.990684)).length() < 1e-6
+  expect wakes(vague, 1).count(wake => wake.at(0.0) == wake.at(1.0)) == 0
+}
+
 test "rafts that are blown ashore stay at the water's edge" {
   onshore = Scenario { ..flat_calm, north: 12, wind_from: 180, wind_knots: 45, current_tenths: 25 }
   for wake in wakes(onshore, 24) {
