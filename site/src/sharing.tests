@@ -2,6 +2,7 @@ import test_tabs { BrowserTab, css, open_blank_tab }
 import ./helpers { drag, enter, has_corner_at, open_chart, open_with_helicopter, points_in }
 import ./rules/drift
 import ./rules/presets { presets }
+import ./rules/sea
 
 with test_tabs
 
@@ -28,6 +29,17 @@ test "an old link draws every raft where the same rules put it outside a browser
   for i, wake in drift.wakes(presets[2].scenario, 12) {
     expect (dots[i] - wake.hourly[12]).length() < 0.0071
   }
+}
+
+test "an offshore gale's rafts start clear of the beach, and a reload gives the same ones" {
+  tab = open_chart("/?scenario=-30_12_10_12_320_40_0_100_8_clear_1107")
+  tab.type("Hour shown", "0")
+  dots = points_in(tab, ".dots", "d")
+  expect tab.is_visible("Hour 0") and dots.size == 2000
+  expect dots.count(dot => dot.y > sea.shoreline(dot.x) - 0.5) < 100
+  tab.reload()
+  tab.type("Hour shown", "0")
+  expect points_in(tab, ".dots", "d") == dots
 }
 
 test "work that a link replaces can be brought back" {

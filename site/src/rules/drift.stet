@@ -41,20 +41,43 @@ fn quirks_for(seed: Seed) -> List<Quirks> {
 // numbers, so the same scenario always gives the same wakes.
 pub fn wakes(scenario: Scenario, hours: Size) -> List<Wake> uses nothing {
   winds = List.filled_by(hours, hour => wind_during(scenario, hour))
-  quirks_for(scenario.seed).map(quirks => follow(quirks, scenario, winds))
+  quirks = quirks_for(scenario.seed)
+  List.filled_by(raft_count, index => {
+    start = start_afloat(scenario, index, quirks[index].start_error)
+    follow(start, quirks[index], scenario, winds)
+  })
+}
+
+// A start that's on land is drawn again. Each raft has a stream of its own for that, so no other
+// raft changes. The streams count down from -1, since the lookouts' luck counts up from 1.
+fn start_afloat(scenario: Scenario, index: Int, first_error: Point) -> Point {
+  spec first = start_with(scenario, first_error)
+  claim not sea.is_land(result)
+  claim if not sea.is_land(first) { identical(result, first) }
+
+  var start = start_with(scenario, first_error)
+  if not sea.is_land(start) { return start }
+  var rng = random.stream(scenario.seed, -1 - index)
+  while sea.is_land(start) {
+    start = start_with(scenario, vec2(rng.normal(), rng.normal()))
+  }
+
+  start
+}
+
+fn start_with(scenario: Scenario, error: Point) -> Point {
+  scenario.last_position() + error * F64(scenario.position_error)
 }
 
 fn wind_during(scenario: Scenario, hour: Int) -> Point {
   sea.toward(scenario.wind_from_after(F64(hour) + 0.5) + 180.0) * F64(scenario.wind_knots)
 }
 
-fn follow(quirks: Quirks, scenario: Scenario, winds: [Point]) -> Wake {
+fn follow(start: Point, quirks: Quirks, scenario: Scenario, winds: [Point]) -> Wake {
   forecast = sea.toward(F64(scenario.current_toward)) * scenario.current_knots()
   current = forecast + quirks.current_error
-  var raft = Raft { position: scenario.last_position() }
-  raft.move_by(quirks.start_error * F64(scenario.position_error))
-
-  var hourly: List<Point> = [raft.position]
+  var raft = Raft { position: start }
+  var hourly: List<Point> = [start]
   for wind in winds {
     raft.move_by(current + wind * quirks.downwind + sea.to_starboard(wind) * quirks.crosswind)
     hourly.push(raft.position)
