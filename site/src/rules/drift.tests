@@ -124,6 +124,31 @@ test "rafts that are blown ashore stay at the water's edge" {
   }
 }
 
+// The land on a straight path, in miles, to about a hundredth of a mile.
+fn land_between(from: Point, to: Point) -> F64 {
+  if sea.is_deep(from) and sea.is_deep(to) { return 0.0 }
+  miles = (to - from).length()
+  parts = 1 + (miles * 100.0).to_int_clamped()
+  var land = 0.0
+  for part in 0..parts {
+    if offing(from.mix(to, (F64(part) + 0.5) / F64(parts))) < 0.0 { land += miles / F64(parts) }
+  }
+
+  land
+}
+
+fn land_crossed(path: [Point]) -> F64 {
+  List.filled_by(path.size - 1, hour => land_between(path[hour], path[hour + 1])).sum()
+}
+
+const along_the_coast = linked("-30_10_3_12_230_45_0_50_25_clear_1107")
+
+test "no raft drifts over a headland in two of the exercises, or in a gale along the coast" {
+  scenario = each(presets[1].scenario, presets[2].scenario, along_the_coast)
+  rafts = wakes(scenario, scenario.hours_adrift + 24)
+  expect rafts.count(wake => land_crossed(wake.hourly) > 0.1) == 0
+}
+
 test "every last position is in deep water" (east: MilesEast, north: MilesNorth) {
   expect sea.is_deep(Scenario { ..flat_calm, east, north }.last_position())
 }
