@@ -149,6 +149,39 @@ test "no raft drifts over a headland in two of the exercises, or in a gale along
   expect rafts.count(wake => land_crossed(wake.hourly) > 0.1) == 0
 }
 
+// Where the wind and current would take a raft in one hour, if there were no land.
+fn free_step(quirks: Quirks, scenario: Scenario, hour: Int) -> Point {
+  downwind = F64(scenario.wind_from + 180) + F64(scenario.wind_veer) * (F64(hour) + 0.5)
+  leeway = sea.toward(downwind) * quirks.downwind + sea.toward(downwind + 90.0) * quirks.crosswind
+  current = sea.toward(F64(scenario.current_toward)) * (F64(scenario.current_tenths) / 10.0)
+  current + quirks.current_error + leeway * F64(scenario.wind_knots)
+}
+
+// Whether there's land in the next four meters or so.
+fn is_land_ahead(point: Point, direction: Point) -> Bool {
+  List.filled_by(200, i => point + direction * (F64(i + 1) * 1e-5)).any(next => offing(next) < 0.0)
+}
+
+test "a raft drifts freely until its path first meets land, and stays there" (given: Scenario) {
+  scenario = inshore(given)
+  hours = scenario.hours_adrift + 30
+  quirks = quirks_for(scenario.seed)
+  for i, wake in wakes(scenario, hours)[..200] {
+    expect land_crossed(wake.hourly) <= 0.1
+    for hour in 0..hours {
+      (from, to) = (wake.hourly[hour], wake.hourly[hour + 1])
+      step = free_step(quirks[i], scenario, hour)
+      if (from + step - to).length() < 1e-9 { continue }
+
+      (made, direction) = ((to - from).length(), step.normalize_or_zero())
+      expect made < step.length() and (from + direction * made - to).length() < 1e-9
+      expect offing(to) >= 0.0 and is_land_ahead(to, direction)
+      expect wake.hourly[hour + 1..].all(later => later == to)
+      break
+    }
+  }
+}
+
 test "every last position is in deep water" (east: MilesEast, north: MilesNorth) {
   expect sea.is_deep(Scenario { ..flat_calm, east, north }.last_position())
 }
