@@ -19,6 +19,7 @@ data Quirks {
 
 // Where a raft is at each whole hour since the last position.
 pub type Wake { pub readonly hourly: List<Point> }
+  claim every point in @hourly { not sea.is_land(point) }
 
 // A raft doesn't blow straight downwind. It sails off to one side or the other, which is why a
 // strong wind splits the cloud in two.
@@ -74,6 +75,8 @@ fn wind_during(scenario: Scenario, hour: Int) -> Point {
 }
 
 fn follow(start: Point, quirks: Quirks, scenario: Scenario, winds: [Point]) -> Wake {
+  proved require not sea.is_land(start)
+
   forecast = sea.toward(F64(scenario.current_toward)) * scenario.current_knots()
   current = forecast + quirks.current_error
   var raft = Raft { position: start }
@@ -87,20 +90,14 @@ fn follow(start: Point, quirks: Quirks, scenario: Scenario, winds: [Point]) -> W
 }
 
 type Raft { position: Point, is_ashore: Bool = false }
+  claim not sea.is_land(@position)
 
 // A raft that reaches the land stops at the water's edge, and stays there.
 fn Raft.move_by(edit self, step: Point) {
   if @is_ashore { return }
-  if not sea.is_land(@position + step) {
-    @position += step
-    return
-  }
-
-  @is_ashore = true
-  for halvings in 1..=8 {
-    nearer = @position + step * 0.5.powi(halvings)
-    if not sea.is_land(nearer) { @position = nearer }
-  }
+  edge = sea.landfall(@position, step)
+  @position = edge else (@position + step)
+  @is_ashore = edge is not none
 }
 
 // Where the raft is after so many hours. A wake ends where it was last followed.
