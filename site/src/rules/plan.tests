@@ -18,3 +18,8 @@ test "wind narrows a sweep above 15 knots and again above 25, and so does haze" 
   weather = Scenario { ..flat_calm, wind_knots, visibility: :haze }
   expect Craft.helicopter.sweep_width(weather).is_near(0.75 * share, 1e-9)
 }
+
+test "the lifeboat gets no credit for a raft that's 30 miles to the side of its one track" {
+  wide = Map.of([Craft.lifeboat], craft => (craft, SearchBox(vec2(6.0, -25.0), 10.0, 60.0, 0)))
+  expect cloud.detection_of(vec2(36.0, -25.0), sweeps(wide, flat_calm)) == 0
+}
