@@ -18,6 +18,8 @@ pub type Sortie {
   claim @tracks >= 1 and @route.waypoints.size == 2 * @tracks + 2
   claim @route.waypoints
     == [@route.limits.base] + pattern(@box, @tracks, @route.limits.base) + [@route.limits.base]
+  // Each track answers for a strip of the box, which reaches at most five miles to either side.
+  claim @box.width / F64(@tracks) <= 10.0
 
 pub type Refusal = out_of_reach | over_shoals
 
