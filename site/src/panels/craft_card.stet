@@ -11,7 +11,7 @@ import ../rules/craft { Craft }
 import ../rules/plan
 import ../rules/sea { Bearing, bearing_refusal }
 import ../rules/search_box { SearchBox, Side, side_refusal }
-import ../rules/sortie { Refusal, Sortie }
+import ../rules/sortie { Refusal, Sortie, widest_spacing }
 import ../words
 import ./figures { Figures }
 
@@ -22,9 +22,11 @@ fn status_of(craft: Craft, assigned: SearchBox?) -> Status {
   :sent(Sortie.plan(craft, box) catch refusal { return :refused(refusal) })
 }
 
-table explain(refusal: Refusal) -> Str {
+table explain(refusal: Refusal) -> Text {
   :out_of_reach => "It can't run even one track there and get home. Move the box nearer its base."
   :over_shoals  => "It would run aground. Keep a boat's box south of the shoals."
+  :too_sparse   => "Its tracks would be more than {widest_spacing} miles apart. "
+    + "Make the box smaller, or move it nearer its base."
 }
 
 fn suggest(craft: Craft) {

@@ -21,16 +21,26 @@ pub type Sortie {
   // Each track answers for a strip of the box, which reaches at most five miles to either side.
   claim @box.width / F64(@tracks) <= 10.0
 
-pub type Refusal = out_of_reach | over_shoals
+pub type Refusal = out_of_reach | over_shoals | too_sparse
 
-// A box needs only to have room for one track, and to keep a boat afloat.
+// How far apart tracks may be, in miles.
+pub const widest_spacing = 10
+
+// A box needs only to keep a boat afloat, and to have room for tracks that are close enough.
 pub spec fn can_search(craft: Craft, box: SearchBox) -> Bool {
-  (not craft.is_boat() or is_in_deep_water(box)) and route_with(craft, box, 1) is not none
+  (not craft.is_boat() or is_in_deep_water(box))
+    and tightest_fit(craft, box) is some((tracks, _))
+    and box.width / F64(tracks) <= 10.0
 }
 
 pub fn Sortie.plan(craft: Craft, box: SearchBox) -> Sortie {
   claim succeeds == can_search(craft, box)
   claim if succeeds { result.craft == craft and identical(result.box, box) }
+
+  // The spacing is only blamed if nothing else is wrong.
+  spec is_aground = craft.is_boat() and not is_in_deep_water(box)
+  claim (fails Refusal.over_shoals) == is_aground
+  claim (fails Refusal.out_of_reach) == (not is_aground and route_with(craft, box, 1) is none)
 
   // The tracks are as tight as they can be, but no tighter than the craft can steer.
   claim if succeeds { result.tracks <= most_tracks(craft, box) }
@@ -39,7 +49,21 @@ pub fn Sortie.plan(craft: Craft, box: SearchBox) -> Sortie {
   }
 
   if craft.is_boat() and not is_in_deep_water(box) { fail Refusal.over_shoals }
-  var longest = route_with(craft, box, 1) else fail Refusal.out_of_reach
+  (tracks, longest) = tightest_fit(craft, box) else fail Refusal.out_of_reach
+  if box.width / F64(tracks) > F64(widest_spacing) { fail Refusal.too_sparse }
+  Sortie { craft, box, tracks, route: longest }
+}
+
+// The most tracks that the craft can steer and has time for, and their route.
+fn tightest_fit(craft: Craft, box: SearchBox) -> (Int, Route)? {
+  claim (result is none) == (route_with(craft, box, 1) is none)
+  claim if result is some((tracks, longest)) {
+    1 <= tracks <= most_tracks(craft, box)
+      and identical(route_with(craft, box, tracks), some(longest))
+      and (tracks == most_tracks(craft, box) or route_with(craft, box, tracks + 1) is none)
+  }
+
+  var longest = try route_with(craft, box, 1)
 
   // Each track that's added makes the route longer, so the limit can be found by halving.
   var tracks = 1, too_many = most_tracks(craft, box) + 1
@@ -55,7 +79,7 @@ pub fn Sortie.plan(craft: Craft, box: SearchBox) -> Sortie {
     }
   }
 
-  Sortie { craft, box, tracks, route: longest }
+  (tracks, longest)
 }
 
 // Deep water is convex, so the corners speak for the whole box, and for the trips to and from it.

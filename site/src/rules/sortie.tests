@@ -102,3 +102,41 @@ test "a boat is refused whichever one of its corners is over the shoals" {
   expect Sortie.plan(:lifeboat, diamond) fails Refusal.over_shoals
   expect Sortie.plan(:lifeboat, diamond.moved_by(vec2(0.0, -0.3))).tracks == 20
 }
+
+test "tracks may be exactly 10 miles apart, and no more" {
+  box = SearchBox(vec2(6.0, 0.0), 30.0, 20.0, 0)
+  sortie = Sortie.plan(:lifeboat, box)
+  expect (sortie.tracks, sortie.spacing(), sortie.route.minutes()) == (2, 10.0, 245)
+  expect Sortie.plan(:lifeboat, box.resized(30.0, 20.1)) fails Refusal.too_sparse
+}
+
+test "a wide box is refused for its spacing, unless it's out of reach or over the shoals" {
+  wide = SearchBox(vec2(6.0, -25.0), 10.0, 60.0, 0)
+  expect Sortie.plan(:lifeboat, wide) fails Refusal.too_sparse
+  narrow = Sortie.plan(:lifeboat, wide.resized(10.0, 10.0))
+  expect (narrow.tracks, narrow.route.minutes()) == (1, 292)
+  expect Sortie.plan(:lifeboat, wide.moved_by(vec2(0.0, -35.0))) fails Refusal.out_of_reach
+  expect Sortie.plan(:lifeboat, wide.moved_by(vec2(0.0, 40.0))) fails Refusal.over_shoals
+}
+
+test "a box can be too long for its tracks to be close enough" {
+  box = SearchBox(vec2(10.0, 0.0), 30.0, 60.0, 0)
+  expect Sortie.plan(:plane, box).tracks == 8
+  expect Sortie.plan(:plane, box.resized(60.0, 60.0)) fails Refusal.too_sparse
+}
+
+test "spacing is blamed only if no number of tracks is close enough" (
+  craft: Craft,
+  sketch: Sketch,
+) {
+  box = sketch.box()
+  if route_with(craft, box, 1) is none or (craft.is_boat() and not is_in_deep_water(box)) { return }
+  for tracks in 1..=most_tracks(craft, box) {
+    if box.width <= 10.0 * F64(tracks) and route_with(craft, box, tracks) is not none {
+      expect Sortie.plan(craft, box) succeeds
+      return
+    }
+  }
+
+  expect Sortie.plan(craft, box) fails Refusal.too_sparse
+}
