@@ -1,6 +1,7 @@
 import test_tabs { css }
 import ./helpers {
-  begin_drag, drag, has_cloud_at, has_corner_at, open_chart, open_with_helicopter, point_at,
+  begin_drag, drag, has_cloud_at, has_corner_at, open_chart, open_saved, open_with_helicopter,
+  point_at, points_in,
 }
 
 with test_tabs
@@ -67,4 +68,36 @@ test "a saved box that breaks the limits isn't used" {
   tab.store(:local, "exercise", text.replace(`"width":8`, `"width":0`))
   tab.reload()
   expect tab.count(css(".box")) == 0 and has_cloud_at(tab, 8.5, 3.4)
+}
+
+// These are written out as the page saved them while it still allowed a box this wide.
+const saved_trawler = `{"east":-6,"north":9,"position_error":3,"hours_adrift":12,"wind_from":290,`
+  + `"wind_knots":18,"wind_veer":3,"current_toward":100,"current_tenths":8,"visibility":"clear",`
+  + `"seed":1107}`
+
+const saved_wide_plan = `[["lifeboat",{"east":6,"north":-25,"length":10,"width":60,"heading":0}]]`
+
+fn old_save(searches: Str, plan: Str, stage: Str) -> Text {
+  `{"scenario":`
+    + saved_trawler
+    + `,"empty_searches":`
+    + searches
+    + `,"plan":`
+    + plan
+    + `,"stage":`
+    + stage
+    + "}"
+}
+
+test "a saved search whose only box is now refused is still made, but rules nothing out" {
+  tab = open_saved(old_save("[{saved_wide_plan}]", "[]", `"planning"`))
+  expect tab.is_visible("Search 2 of 5") and points_in(tab, ".dots.band-5", "d").size == 2000
+  tab.click("Log")
+  expect tab.texts(css("tbody td")) == ["1", "12", "0", "0.0%", "0.0%"]
+}
+
+test "a saved find stands, though its box is now refused" {
+  tab = open_saved(old_save("[]", saved_wide_plan, `{"found":"lifeboat"}`))
+  expect tab.is_visible("The lifeboat found the raft") and tab.count(css(".box.refused")) == 1
+  expect tab.texts(css(".debrief b")) == ["0.0%"]
 }

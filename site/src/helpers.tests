@@ -13,6 +13,13 @@ pub fn open_chart(address: Str = "/") -> BrowserTab {
   tab
 }
 
+pub fn open_saved(exercise_json: Str) -> BrowserTab {
+  tab = open_chart()
+  tab.store(:local, "exercise", exercise_json)
+  tab.reload()
+  tab
+}
+
 // The pairs of numbers in an attribute, such as a path's `d` or a `transform`.
 pub fn points_in(tab: BrowserTab, selector: Str, attribute: Str) -> List<Point> {
   text = (tab.attribute(css(selector), attribute) else "").replace("h0", "")

@@ -2,7 +2,7 @@
 import json
 import test_tabs { BrowserTab, css }
 import vectors { vec2 }
-import ../helpers { open_chart, percent_in, points_in }
+import ../helpers { open_saved, percent_in, points_in }
 import ../rules/craft { Craft }
 import ../rules/exercise { Exercise }
 import ../rules/plain_model { chance_of_missing }
@@ -24,10 +24,7 @@ fn searches() -> List<Plan> {
 
 fn open_at_fifth_search() -> BrowserTab {
   saved = Exercise { scenario: trawler, empty_searches: searches()[..4], plan: searches()[4] }
-  tab = open_chart()
-  tab.store(:local, "exercise", json.encode(saved))
-  tab.reload()
-  tab
+  open_saved(json.encode(saved))
 }
 
 // The share of the cloud that the first so many searches would miss.

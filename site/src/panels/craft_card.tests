@@ -1,8 +1,13 @@
+import json
 import test_tabs { BrowserTab, css, role }
 import vectors { vec2 }
-import ../helpers { open_chart, enter, messages, percent_in, points_in }
+import ../helpers { open_chart, open_saved, enter, messages, percent_in, points_in }
 import ../rules/bounds { Bounds }
+import ../rules/craft { Craft }
+import ../rules/exercise { Exercise }
+import ../rules/presets { presets }
 import ../rules/sea { Point }
+import ../rules/search_box { SearchBox }
 
 with test_tabs
 
@@ -78,6 +83,21 @@ test "a boat's box over the shoals is explained, and counts for nothing" {
   expect tab.has_text(role(:alert), "run aground")
   expect tab.count(css(".box.refused")) == 1 and tab.count(css(".tracks")) == 0
   expect tab.texts(css("#chance")) == ["0.0%"]
+}
+
+test "a box whose tracks would be over 10 miles apart is explained, and counts for nothing" {
+  plan = Map.of([Craft.lifeboat], craft => (craft, SearchBox(vec2(6.0, 0.0), 30.0, 20.0, 0)))
+  tab = open_saved(json.encode(Exercise { scenario: presets[0].scenario, plan }))
+  tab.click("Lifeboat")
+  expect tab.texts(css(".spacing b")) == ["2 tracks, spaced 10.00 nm"]
+  expect tab.is_visible("Spare 55 min") and tab.texts(css(".product dd"))[1] == "9.1%"
+
+  enter(tab, "Width (nm)", "20.1")
+  expect tab.texts(css(".craft .danger")) == [
+    "Its tracks would be more than 10 miles apart. Make the box smaller, or move it nearer its base.",
+  ]
+  expect tab.count(css(".box.refused")) == 1 and tab.count(css(".tracks")) == 0
+  expect tab.texts(css("#chance")) == ["0.0%"] and tab.is_disabled("Mark as empty")
 }
 
 // What the page says about an entry, which has to leave the box alone.

@@ -33,3 +33,16 @@ test "a suggestion shifts away from the water that another craft has covered" {
 test "there's no suggestion for a cloud that's out of reach" {
   expect suggest(:lifeboat, Map(), flat_calm, [Spot { position: vec2(0.0, -80.0) }]) is none
 }
+
+test "a suggestion leaves a box whose tracks are too far apart, though it holds every raft" {
+  wide = Map.of([Craft.lifeboat], craft => (craft, SearchBox(vec2(6.0, -25.0), 10.0, 60.0, 0)))
+  beyond_range: List<Spot> = [
+    Spot { position: vec2(-23.0, -29.0) },
+    Spot { position: vec2(35.0, -29.0) },
+  ]
+  expect suggest(:lifeboat, wide, flat_calm, beyond_range) is none
+
+  spots = [Spot { position: vec2(6.0, -22.0), weight: chance.full_weight / 100 }] + beyond_range
+  box = suggest(:lifeboat, wide, flat_calm, spots) else panic("one raft is in reach")
+  expect plan.sortie_for(:lifeboat, box) is not none
+}

@@ -63,6 +63,14 @@ test "a box that's out of reach rules nothing out" {
   expect log(far, [search], wakes)[0].area == 0.0
 }
 
+test "a box whose tracks are too far apart rules nothing out, though it holds most of the cloud" {
+  south = Scenario { ..flat_calm, north: -25 }
+  wakes = wakes_for(south)
+  search = Map.of([Craft.lifeboat], craft => (craft, SearchBox(vec2(6.0, -25.0), 10.0, 60.0, 0)))
+  expect wakes.count(wake => search[:lifeboat].footprint().covers(wake.at(10.0))) > 1500
+  expect clouds(south, [search], wakes)[1].all(spot => spot.weight == full_weight)
+}
+
 test "the running chance is that of the first search, or failing that the second" {
   searches = [helicopter_at(10.0), helicopter_at(18.0)]
   [first, second] = log(setting_east, searches, wakes_for(setting_east)) else panic("two lines")

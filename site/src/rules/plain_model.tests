@@ -20,6 +20,7 @@ pub fn chance_of_missing(wake: Wake, scenario: Scenario, searches: [Plan]) -> F6
     for craft, box in search {
       if not is_inside(box, wake.hourly[scenario.hours_adrift + 6 * index]) { continue }
       sortie = Sortie.plan(craft, box) catch _ { continue }
+      if box.width > 10.0 * F64(sortie.tracks) { continue }
       missed *= (-craft.sweep_width(scenario) * F64(sortie.tracks) / box.width).exp()
     }
   }

@@ -14,3 +14,11 @@ test "growing a box trades detection for containment, and success peaks in betwe
   peak = sizes.max_by(odds => odds.success) else panic("the curve is empty")
   expect 9.5 < peak.box.width < 12.5 and 5700 < peak.success < 6200
 }
+
+test "the curve stops at the last size whose tracks are close enough" {
+  widest = Sortie.plan(:lifeboat, SearchBox(vec2(6.0, 0.0), 30.0, 20.0, 0))
+  sizes = curve(widest, flat_calm, [Spot { position: vec2(6.0, 0.0) }])
+
+  // Of the areas that are tried, 23 are under its 600 square miles.
+  expect sizes.size == 24 and sizes[23].box == widest.box
+}
