@@ -78,15 +78,7 @@ const saved_trawler = `{"east":-6,"north":9,"position_error":3,"hours_adrift":12
 const saved_wide_plan = `[["lifeboat",{"east":6,"north":-25,"length":10,"width":60,"heading":0}]]`
 
 fn old_save(searches: Str, plan: Str, stage: Str) -> Text {
-  `{"scenario":`
-    + saved_trawler
-    + `,"empty_searches":`
-    + searches
-    + `,"plan":`
-    + plan
-    + `,"stage":`
-    + stage
-    + "}"
+  "\{\"scenario\":{saved_trawler},\"empty_searches\":{searches},\"plan\":{plan},\"stage\":{stage}}"
 }
 
 test "a saved search whose only box is now refused is still made, but rules nothing out" {
