@@ -1,5 +1,6 @@
 // README.md's model of a search, in plain floats. It takes the drift and the number of tracks from
 // the rules, and works out the hours, the geometry and the chances for itself.
+import vectors { vec2 }
 import ./drift { Wake }
 import ./plan { Plan }
 import ./scenario { Scenario }
@@ -11,6 +12,45 @@ fn is_inside(box: SearchBox, raft: Point) -> Bool {
   (east, north, angle) = (raft.x - box.east, raft.y - box.north, F64(box.heading).to_radians())
   (east * angle.sin() + north * angle.cos()).abs() <= box.length / 2.0
     and (east * angle.cos() - north * angle.sin()).abs() <= box.width / 2.0
+}
+
+// Where a raft is so many minutes after the launch, given where it is at each whole hour.
+pub fn raft_at(path: [Point], minutes: F64) -> Point {
+  hour = (minutes / 60.0).floor().to_int_clamped(0, path.size - 2)
+  path[hour].mix(path[hour + 1], minutes / 60.0 - F64(hour))
+}
+
+// The minutes after the launch at which a craft passes a raft. It tries every track, and finds
+// where the two are level by halving.
+pub fn minutes_of_passes(sortie: Sortie, path: [Point]) -> List<F64> {
+  (box, stops) = (sortie.box, sortie.route.waypoints.map(stop => stop.point()))
+  angle = F64(box.heading).to_radians()
+  (forward, starboard) = (vec2(angle.sin(), angle.cos()), vec2(angle.cos(), -angle.sin()))
+  spacing = box.width / F64(sortie.tracks)
+  var found = List<F64>(), clock = 0.0
+  for leg in 0..stops.size - 1 {
+    (begins, run) = (clock, stops[leg + 1] - stops[leg])
+    clock += 60.0 * run.length() / F64(sortie.craft.knots)
+    if leg % 2 == 0 { continue }
+
+    // The route is only good to a meter, so the track's place is taken from the box.
+    direction = if run.dot(forward) > 0.0 { forward } else { -forward }
+    across = (F64(leg / 2) + 0.5) * spacing - box.width / 2.0
+    start = vec2(box.east, box.north) + starboard * across - direction * (box.length / 2.0)
+    if (raft_at(path, begins) - start).dot(direction) < 0.0 { continue }
+    if (raft_at(path, clock) - start).dot(direction) > box.length { continue }
+    var early = begins, late = clock
+    for _ in 0..40 {
+      now = (early + late) / 2.0
+      is_ahead = (raft_at(path, now) - start).dot(direction)
+        > box.length * (now - begins) / (clock - begins)
+      if is_ahead { early = now } else { late = now }
+    }
+
+    if (raft_at(path, early) - start).dot(starboard).abs() <= spacing / 2.0 { found.push(early) }
+  }
+
+  found
 }
 
 // The chance that all of these searches would miss one raft.

@@ -100,6 +100,17 @@ pub fn Route.minutes(self) -> Int {
 // The route without its trips out and home.
 pub fn Route.pattern(self) -> [Waypoint] { @waypoints[1..@waypoints.size - 1] }
 
+// How many hours after leaving its base the craft reaches each waypoint.
+pub fn Route.hours_to_waypoints(self) -> List<F64> {
+  var miles = 0.0, hours: List<F64> = [0.0]
+  for i in 1..@waypoints.size {
+    miles += (@waypoints[i].point() - @waypoints[i - 1].point()).length()
+    hours.push(miles / F64(@limits.knots))
+  }
+
+  hours
+}
+
 // The part of the route that's behind the craft after so many minutes. It ends where the craft is.
 pub fn Route.traveled(self, minutes: F64) -> List<Point> {
   var miles_left = minutes / 60.0 * F64(@limits.knots)

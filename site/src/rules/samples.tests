@@ -1,6 +1,8 @@
 // Plain values for the tests of the rules to start from.
 import vectors { vec2 }
+import ./passes { Course }
 import ./scenario { Scenario }
+import ./sea { Point }
 import ./search_box { SearchBox }
 
 pub const flat_calm = Scenario {
@@ -16,6 +18,14 @@ pub const flat_calm = Scenario {
   visibility: :clear,
   seed: 1,
 }
+
+pub fn drifting(start: Point, knots: Point) -> Course {
+  var course: Course = [start; 7]
+  for hour in 0..course.size { course[hour] = start + knots * F64(hour) }
+  course
+}
+
+pub fn still(position: Point) -> Course { [position; 7] }
 
 // A box that a test can generate, somewhere around the bight. Some are out of reach or over land.
 pub data Sketch { east: i8, north: i8, length: u8, width: u8, heading: u16 }

@@ -69,7 +69,12 @@ pub fn SearchBox.corners(self) -> List<Point> {
 }
 
 // A box whose trigonometry has been done once, to test thousands of points against.
-pub type Footprint { center: Point, forward: Point, half_length: F64, half_width: F64 }
+pub type Footprint {
+  center: Point,
+  forward: Point,
+  pub readonly half_length: F64,
+  pub readonly half_width: F64,
+}
 
 pub fn SearchBox.footprint(self) -> Footprint {
   Footprint {
@@ -80,7 +85,11 @@ pub fn SearchBox.footprint(self) -> Footprint {
   }
 }
 
+// How far a point is ahead of the center, and how far to starboard of it.
+pub fn Footprint.ahead(self, point: Point) -> F64 { (point - @center).dot(@forward) }
+
+pub fn Footprint.across(self, point: Point) -> F64 { (point - @center).cross(@forward) }
+
 pub fn Footprint.covers(self, point: Point) -> Bool {
-  offset = point - @center
-  offset.dot(@forward).abs() <= @half_length and offset.cross(@forward).abs() <= @half_width
+  @ahead(point).abs() <= @half_length and @across(point).abs() <= @half_width
 }
