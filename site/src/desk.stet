@@ -41,9 +41,9 @@ pub live wakes = exercise.wakes_for(@scenario)
 pub live clouds = exercise.clouds(@scenario, @empty_searches, @wakes)
 
 // The cloud that the present search is planned over.
-pub live spots = exercise.drifted(@clouds[@empty_searches.size], @wakes, F64(@hour))
+pub live spots = exercise.drifted(@clouds[@empty_searches.size], @wakes, @hour)
 pub live sweeps = plan.sweeps(@current.plan, @scenario)
-pub live chance = cloud.chance_of_success(@spots, @sweeps)
+pub live prospect = cloud.prospect(@spots, @sweeps)
 
 pub live is_over = @current.stage != :planning
 live searches_made = @current.searches_made()
@@ -53,7 +53,7 @@ pub live log = exercise.log(@scenario, @searches_made, @wakes)
 pub live shows_present = playback.hours is none
 pub live shown_hours = playback.hours else F64(@hour)
 pub live shown_searches = min(@empty_searches.size, exercise.searches_due(@scenario, @shown_hours))
-pub live shown_spots = exercise.drifted(@clouds[@shown_searches], @wakes, @shown_hours)
+pub live shown_dots = exercise.dots_at(@clouds[@shown_searches], @wakes, @shown_hours)
 
 pub fn replay(from_hours: F64) { playback.play(from_hours, F64(@hour)) }
 

@@ -22,7 +22,7 @@ test "undoing an empty search brings back its plan and the weights" {
   tab = open_with_helicopter()
   tab.click("Mark as empty")
   tab.click("Undo")
-  expect tab.texts(css("#chance")) == ["17.6%"] and has_cloud_at(tab, 8.5, 3.4)
+  expect tab.texts(css("#chance")) == ["9.7%"] and has_cloud_at(tab, 8.5, 3.4)
 }
 
 test "a reload brings back the searches, the plan and exactly the same cloud" {
@@ -59,7 +59,7 @@ test "the page works when storage is full" {
   tab = open_chart()
   tab.set_storage_full(true)
   tab.click("Send the helicopter")
-  expect tab.texts(css("#chance")) == ["17.6%"]
+  expect tab.texts(css("#chance")) == ["9.7%"]
 }
 
 test "a saved box that breaks the limits isn't used" {
@@ -92,4 +92,17 @@ test "a saved find stands, though its box is now refused" {
   tab = open_saved(old_save("[]", saved_wide_plan, `{"found":"lifeboat"}`))
   expect tab.is_visible("The lifeboat found the raft") and tab.count(css(".box.refused")) == 1
   expect tab.texts(css(".debrief b")) == ["0.0%"]
+}
+
+const saved_two_searches = `[[["cutter",{"east":8,"north":0,"length":16,"width":11,"heading":50}],`
+  + `["helicopter",{"east":8,"north":4,"length":9,"width":13,"heading":300}],`
+  + `["plane",{"east":9,"north":4,"length":19,"width":14,"heading":44}],`
+  + `["lifeboat",{"east":8,"north":9,"length":13,"width":13,"heading":324}]],`
+  + `[["plane",{"east":17,"north":0,"length":20,"width":16,"heading":44}]]]`
+
+test "searches that were saved while the cloud held still open with a log that goes by passes" {
+  tab = open_saved(old_save(saved_two_searches, "[]", `"planning"`))
+  tab.click("Log")
+  expect tab.texts(css("tbody td"))
+    == ["1", "12", "728", "59.0%", "59.0%", "2", "18", "320", "15.4%", "65.3%"]
 }

@@ -1,6 +1,10 @@
 // Steps and questions that the page tests share.
+import json
 import test_tabs { BrowserTab, css, open_blank_tab }
 import vectors { vec2 }
+import ./rules/exercise { Exercise }
+import ./rules/plan { Plan }
+import ./rules/samples { trawler }
 import ./rules/sea { Point }
 
 pub const chart = css("#chart")
@@ -18,6 +22,11 @@ pub fn open_saved(exercise_json: Str) -> BrowserTab {
   tab.store(:local, "exercise", exercise_json)
   tab.reload()
   tab
+}
+
+// The trawler's first search, with these boxes laid.
+pub fn open_plan(plan: Plan) -> BrowserTab {
+  open_saved(json.encode(Exercise { scenario: trawler, plan }))
 }
 
 // The pairs of numbers in an attribute, such as a path's `d` or a `transform`.

@@ -50,7 +50,7 @@ test "a search that's made in the middle of a drag uses the box as it's shown" {
   tab.press_in(each("Launch search", "Mark as empty"), "enter")
   tab.pointer_up()
   tab.click("Log")
-  expect chance != ["17.6%"] and tab.texts(css("tbody td:last-child")) == chance
+  expect chance != ["9.7%"] and tab.texts(css("tbody td:last-child")) == chance
 }
 
 test "after the debrief, a new raft can be hidden in the same weather" {
@@ -75,7 +75,7 @@ test "a later search looks for the raft where it has drifted to" {
   expect tab.is_visible("The helicopter found the raft")
 }
 
-// Lays the plane's box here, so wide that it would see a raft only two times in three.
+// Lays the plane's box here, so wide that it would see a raft on only two passes in three.
 fn send_plane_thinly(tab: BrowserTab, center: (F64, F64)) {
   tab.click("Send the plane")
   corner = points_in(tab, ".outline", "d")[0]
@@ -85,7 +85,9 @@ fn send_plane_thinly(tab: BrowserTab, center: (F64, F64)) {
 
 test "a craft that misses the raft does so again after an undo, but has new luck in the next search" {
   tab = open_chart()
-  send_plane_thinly(tab, (13.3, -3.7))
+
+  // From here it passes the raft once.
+  send_plane_thinly(tab, (11.8, -3.7))
   tab.click("Launch search")
   expect tab.is_visible("Search 2 of 5")
   tab.click("Undo")
@@ -110,7 +112,9 @@ test "the raft isn't left in water that marking a search as empty has all but ru
   tab = open_chart()
   send_helicopter_tightly(tab, (13.3, -3.7), "5")
   tab.click("Mark as empty")
-  send_helicopter_tightly(tab, (20.3, -8.5), "1")
+
+  // This is where that raft would be as the helicopter went by.
+  send_helicopter_tightly(tab, (21.0, -9.0), "1")
   expect tab.texts(css("#chance")) == ["0.0%"]
   tab.click("Launch search")
   expect tab.is_visible("Search 3 of 5")

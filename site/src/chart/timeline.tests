@@ -26,7 +26,7 @@ test "looking back shows a search's effect only from its own hour" {
 test "boxes are never drawn over another hour's cloud" {
   tab = open_with_helicopter()
   tab.type("Hour shown", "3")
-  expect tab.count(css(".box")) == 0 and tab.texts(css("#chance")) == ["17.6%"]
+  expect tab.count(css(".box")) == 0 and tab.texts(css("#chance")) == ["9.7%"]
   tab.click("Send the plane")
   expect tab.count(css(".box")) == 2 and tab.texts(readout)[0] == "Hour 12"
 }

@@ -1,20 +1,21 @@
-import json
 import test_tabs { BrowserTab, css, role }
 import vectors { vec2 }
-import ../helpers { open_chart, open_saved, enter, messages, percent_in, points_in }
+import ../helpers { drag, open_chart, open_plan, enter, messages, percent_in, points_in }
 import ../rules/bounds { Bounds }
 import ../rules/craft { Craft }
-import ../rules/exercise { Exercise }
-import ../rules/presets { presets }
+import ../rules/exercise
+import ../rules/plain_model { minutes_of_passes }
+import ../rules/samples { four_craft, trawler }
 import ../rules/sea { Point }
 import ../rules/search_box { SearchBox }
+import ../rules/sortie { Sortie }
 
 with test_tabs
 
-// This only suits a box whose sides run north and east.
-fn is_inside(corners: [Point], dot: Point) -> Bool {
-  box = Bounds.around(corners)
-  box.low.x <= dot.x <= box.high.x and box.low.y <= dot.y <= box.high.y
+// How often the plain model has a craft pass each raft, from an 8-mile square in the first search.
+fn passes_from(craft: Craft, center: Point) -> List<Int> {
+  sortie = Sortie.plan(craft, SearchBox(center, 8.0, 8.0, 0))
+  exercise.wakes_for(trawler).map(wake => minutes_of_passes(sortie, wake.hourly[12..]).size)
 }
 
 test "a craft's figures agree with those worked out by hand from the chart" {
@@ -29,12 +30,32 @@ test "a craft's figures agree with those worked out by hand from the chart" {
     == ["Out 19 min", "Search 1 h 41", "Home 22 min", "Spare 8 min"]
   expect tab.texts(css(".spacing"))
     == ["Time for 18 tracks, spaced 0.44 nm. Its lookouts sweep 0.80 nm in this weather."]
-  expect tab.texts(css(".product dd"))[1] == "83.4%"
-  inside = F64(points_in(tab, ".dots", "d").count(dot => is_inside(corners, dot))) / 20.0
-  expect percent_in(tab, ".product div:first-child dd").is_near(inside, 0.2)
+  passes = passes_from(:helicopter, vec2(4.3, 6.4))
+  passed = F64(passes.count(times => times > 0)) / 20.0
+  success = passes.sum(times => 1.0 - (-1.8 * F64(times)).exp()) / 20.0
+  expect tab.texts(css(".product dt")) == ["Raft passed", "Seen if passed", "Success"]
+  expect percent_in(tab, ".product div:first-child dd").is_near(passed, 0.11)
+  expect percent_in(tab, ".product div:nth-child(2) dd").is_near(100.0 * success / passed, 0.11)
   for figure in [".product div:last-child dd", ".alone", "#chance"] {
-    expect percent_in(tab, figure).is_near(inside * 0.8347, 0.2)
+    expect percent_in(tab, figure).is_near(success, 0.11)
   }
+
+  drag(tab, (4.3, 6.4), (-17.0, 6.4))
+  enter(tab, "Length (nm)", "4")
+
+  // It passes no raft there, and 1 - e^-3.2 is 95.92%.
+  expect tab.texts(css(".product dd")) == ["0.0%", "95.9%", "0.0%"]
+}
+
+test "four craft's cards and their plan have the chances that their passes give" {
+  tab = open_plan(four_craft())
+  expect tab.texts(css(".alone")) == ["28.4%", "39.7%", "20.4%", "10.9%"]
+  expect tab.texts(css(".outlook small, #chance"))
+    == ["The tracks pass 74.3% of the cloud.", "59.0%"]
+  tab.click("Cutter")
+  expect tab.texts(css(".product dd")) == ["40.2%", "50.9%", "20.4%"]
+  enter(tab, "Heading (°)", "230")
+  expect tab.texts(css(".product dd")) == ["44.7%", "40.7%", "18.2%"]
 }
 
 test "the cards give the speeds and times that make the ranges below" {
@@ -65,15 +86,20 @@ test "two boxes that overlap are worth less than their sum" {
   tab.click("Send the helicopter")
   tab.click("Send the plane")
   expect tab.has_text(css(".spacing"), "Room for only 16 tracks")
-  first = points_in(tab, ".box.helicopter .outline", "d")
-  second = points_in(tab, ".box.plane .outline", "d")
-  dots = points_in(tab, ".dots", "d")
-  in_both = dots.count(dot => is_inside(first, dot) and is_inside(second, dot))
-  counted_twice = F64(in_both) / 20.0 * 0.8347 * 0.7981
+  drag(tab, (12.0, 7.0), (7.0, 6.0))
+  first = passes_from(:helicopter, vec2(4.3, 6.4))
+  second = passes_from(:plane, Bounds.around(points_in(tab, ".box.plane .outline", "d")).middle())
+
+  // Their coverages are 0.8 / 0.444 and 0.64 / 0.5.
+  counted_twice = List
+    .filled_by(2000, i => {
+      (1.0 - (-1.8 * F64(first[i])).exp()) * (1.0 - (-1.28 * F64(second[i])).exp()) / 20.0
+    })
+    .sum()
   sum = percent_in(tab, ".helicopter .alone") + percent_in(tab, ".plane .alone")
   expect counted_twice > 0.5 and percent_in(tab, "#chance").is_near(sum - counted_twice, 0.3)
-  in_either = dots.count(dot => is_inside(first, dot) or is_inside(second, dot))
-  expect percent_in(tab, "#covered").is_near(F64(in_either) / 20.0, 0.2)
+  by_either = List.filled_by(2000, i => first[i] + second[i]).count(times => times > 0)
+  expect percent_in(tab, "#covered").is_near(F64(by_either) / 20.0, 0.2)
 }
 
 test "a boat's box over the shoals is explained, and counts for nothing" {
@@ -87,10 +113,12 @@ test "a boat's box over the shoals is explained, and counts for nothing" {
 
 test "a box whose tracks would be over 10 miles apart is explained, and counts for nothing" {
   plan = Map.of([Craft.lifeboat], craft => (craft, SearchBox(vec2(6.0, 0.0), 30.0, 20.0, 0)))
-  tab = open_saved(json.encode(Exercise { scenario: presets[0].scenario, plan }))
+  tab = open_plan(plan)
   tab.click("Lifeboat")
   expect tab.texts(css(".spacing b")) == ["2 tracks, spaced 10.00 nm"]
-  expect tab.is_visible("Spare 55 min") and tab.texts(css(".product dd"))[1] == "9.1%"
+
+  // One pass sees 9.1%, and two see 17.5%.
+  expect tab.is_visible("Spare 55 min") and tab.texts(css(".product dd"))[1] == "9.9%"
 
   enter(tab, "Width (nm)", "20.1")
   expect tab.texts(css(".craft .danger")) == [

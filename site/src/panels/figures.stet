@@ -15,8 +15,8 @@ pub view Figures(sortie: Sortie) {
     ". Its lookouts sweep {sortie.craft.sweep_width(desk.scenario).to_fixed(2)} nm in this weather."
   </p>
   <dl class="product">
-    <div><dt>"Raft in box"</dt><dd>{words.percent(@odds.in_box)}</dd></div>
-    <div><dt>"Seen if there"</dt><dd>{words.percent(@odds.seen)}</dd></div>
+    <div><dt>"Raft passed"</dt><dd>{words.percent(@odds.passed)}</dd></div>
+    <div><dt>"Seen if passed"</dt><dd>{words.percent(@odds.seen)}</dd></div>
     <div><dt>"Success"</dt><dd>{words.percent(@odds.success)}</dd></div>
   </dl>
   <TradeoffPlot sortie={sortie} now={@odds}/>

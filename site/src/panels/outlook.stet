@@ -1,12 +1,9 @@
 // The whole plan's chance, and the buttons that carry it out.
 import ../desk
 import ../mission
-import ../rules/cloud
 import ../words
 
 pub view Outlook() {
-  live covered = cloud.containment(desk.spots, desk.sweeps)
-
   <div class="outlook">
     <div>
       <b>"Chance this search finds it"</b>
@@ -14,11 +11,13 @@ pub view Outlook() {
         if desk.sweeps.is_empty() {
           "No craft is searching yet."
         } else {
-          "The boxes hold " <span id="covered">{words.percent(@covered)}</span> " of the cloud."
+          "The tracks pass "
+          <span id="covered">{words.percent(desk.prospect.passed)}</span>
+          " of the cloud."
         }
       </small>
     </div>
-    <strong id="chance">{words.percent(desk.chance)}</strong>
+    <strong id="chance">{words.percent(desk.prospect.success)}</strong>
   </div>
   <Actions/>
 }

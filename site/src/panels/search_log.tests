@@ -14,14 +14,14 @@ test "a search can't be marked as empty unless some craft can make it" {
   expect tab.is_visible("No search has been made yet.")
 }
 
-test "an empty search fades just the points that were in its box" {
+test "an empty search fades just the points that it passed" {
   tab = open_with_helicopter()
-  inside = percent_in(tab, ".product div:first-child dd")
+  passed = percent_in(tab, ".product div:first-child dd")
   tab.double_click("Mark as empty")
 
-  // The helicopter would miss a raft 16.5% of the time, which is in the faintest fifth.
+  // The helicopter would miss a raft 16.5% of the time on one pass, which is in the faintest fifth.
   faded = points_in(tab, ".dots.band-1", "d").size
-  expect (F64(faded) / 20.0).is_near(inside, 0.1)
+  expect (F64(faded) / 20.0).is_near(passed, 0.1)
   expect points_in(tab, ".dots.band-5", "d").size == 2000 - faded
   expect tab.count(css(".box")) == 0 and tab.count(css(".searched")) == 1
 }
@@ -35,8 +35,8 @@ test "the log has each search's own chance, and their chance together" {
   tab.click("Mark as empty")
   tab.click("Log")
   expect tab.texts(css("tbody td"))[..9]
-    == ["1", "12", "64", "17.6%", "17.6%", "2", "18", "160", "{second.to_fixed(1)}%"]
-  expect percent_in(tab, "tbody tr:last-child td:last-child").is_near(17.6 + 0.824 * second, 0.2)
+    == ["1", "12", "64", "9.7%", "9.7%", "2", "18", "160", "{second.to_fixed(1)}%"]
+  expect percent_in(tab, "tbody tr:last-child td:last-child").is_near(9.7 + 0.903 * second, 0.2)
 }
 
 test "five empty searches end the exercise, and it can be tried again" {

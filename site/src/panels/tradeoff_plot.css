@@ -6,7 +6,7 @@ path { fill: none; stroke-width: 1.25; stroke-linejoin: round }
 circle { fill: var(--craft); stroke: var(--card); stroke-width: 1.5 }
 
 /* Each curve has the color of its figure above. */
-.in-box { stroke: var(--cloud) }
+.passed { stroke: var(--cloud) }
 .seen { stroke: var(--foreground) }
 .found { stroke: var(--craft); stroke-width: 2.5 }
 .now { stroke: var(--muted-foreground); stroke-dasharray: 2 3 }

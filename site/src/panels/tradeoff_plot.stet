@@ -35,7 +35,7 @@ pub view TradeoffPlot(sortie: Sortie, now: Odds) {
     aria-label="Those three chances, by the box's area"
   >
     <Axes/>
-    <path class="in-box" d={line(@sizes, odds => odds.in_box)}/>
+    <path class="passed" d={line(@sizes, odds => odds.passed)}/>
     <path class="seen" d={line(@sizes, odds => odds.seen)}/>
     <path class="found" d={line(@sizes, odds => odds.success)}/>
     <line class="now" x1={x_of(now.box.area())} x2={x_of(now.box.area())} y1={top} y2={bottom}/>

@@ -10,7 +10,7 @@ test "each curve passes through its own figure at the box's area" {
 
   // 64 square miles is 2.356 of the scale's 7 doublings.
   x = 32.0 + 314.0 * 2.356 / 7.0
-  for (curve, figure) in [(".in-box", 21.1), (".seen", 83.4), (".found", 17.6)] {
+  for (curve, figure) in [(".passed", 11.4), (".seen", 85.8), (".found", 9.7)] {
     expect points_in(tab, curve, "d")
       .any(point => (point.x - x).abs() < 0.1 and (percent_at(point.y) - figure).abs() < 0.11)
   }
@@ -23,6 +23,6 @@ test "resizing gives the chance that was promised, which is the top of the curve
   tab.click("Resize")
   expect promise.contains("peaks at {tab.texts(css("#chance"))[0]}")
 
-  // A square of 13.5 miles there holds about 52% of the cloud, and its 10 tracks see 44.7%.
-  expect highest.is_near(23.3, 0.5) and (percent_in(tab, "#chance") - highest).abs() < 0.11
+  // The plain model gives 17.8% for a square of 16 miles there, and less at 13.5 or 19.
+  expect highest.is_near(17.8, 0.5) and (percent_in(tab, "#chance") - highest).abs() < 0.11
 }

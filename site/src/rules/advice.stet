@@ -10,7 +10,7 @@ import ./search_box { SearchBox }
 
 fn center_of_weight(spots: [Spot]) -> Point {
   var moment = vec2(0.0, 0.0)
-  for spot in spots { moment += spot.position * F64(spot.weight) }
+  for spot in spots { moment += spot.course[0] * F64(spot.weight) }
   moment * (1.0 / F64(cloud.total_weight(spots)))
 }
 
@@ -30,8 +30,12 @@ pub fn suggest(craft: Craft, so_far: Plan, scenario: Scenario, spots: [Spot]) ->
   missed = cloud.after_empty_search(spots, others.map(sortie => plan.sweep(sortie, scenario)))
   climb = Climb { craft, scenario, spots: missed }
 
+  // Each start lies where one raft will be halfway through the search. The headings take turns.
   var starts: List<SearchBox> = [so_far.get(craft) else first_box(craft, spots)]
-  for i in 0..spots.size by 40 { starts.push(SearchBox(spots[i].position, 9.0, 9.0, 0)) }
+  for i in 0..spots.size by 40 {
+    starts.push(SearchBox(spots[i].course[craft.endurance / 120], 9.0, 9.0, 90 * starts.size))
+  }
+
   var best = try starts.max_by(box => climb.score(box))
   for step in [4.0, 2.0, 1.0, 0.4] { best = climb.improve(best, step) }
   if climb.score(best) > 0 { best } else { none }
@@ -54,6 +58,7 @@ fn Climb.improve(self, start: SearchBox, step: F64) -> SearchBox {
   }
 }
 
+// Half a turn leaves a box where it is, but the craft works across it from the other side.
 fn neighbors(box: SearchBox, step: F64) -> List<SearchBox> {
   [step, -step].flat_map(miles => [
     box.moved_by(vec2(miles, 0.0)),
@@ -61,5 +66,5 @@ fn neighbors(box: SearchBox, step: F64) -> List<SearchBox> {
     box.resized(box.length + miles, box.width),
     box.resized(box.length, box.width + miles),
     box.turned_by((miles * 10.0).to_int_clamped()),
-  ])
+  ]) + [box.turned_by(180)]
 }

@@ -1,18 +1,22 @@
 import ./drift
-import ./samples { flat_calm }
+import ./samples { flat_calm, still }
 
 test "a first box is near the weight of the cloud, and not just its points" {
-  spots = [Spot { position: vec2(6.0, 0.0) }, Spot { position: vec2(6.0, -90.0), weight: 1 }]
+  spots = [
+    Spot { course: still(vec2(6.0, 0.0)) },
+    Spot { course: still(vec2(6.0, -90.0)), weight: 1 },
+  ]
   expect first_box(:lifeboat, spots).center() == vec2(6.0, 5.0)
 }
 
 test "a boat's first box is in deep water, even if the cloud is on the beach" (east: i8) {
   beach = vec2(F64(east), sea.shoreline(F64(east)))
-  expect first_box(:cutter, [Spot { position: beach }]).corners().all(sea.is_deep)
+  expect first_box(:cutter, [Spot { course: still(beach) }]).corners().all(sea.is_deep)
 }
 
+// The rafts lie still, so that the best box can be worked out by hand.
 fn cloud_of(scenario: Scenario) -> List<Spot> {
-  drift.wakes(scenario, 10).map(wake => Spot { position: wake.at(10.0) })
+  drift.wakes(scenario, 10).map(wake => Spot { course: still(wake.at(10.0)) })
 }
 
 test "a suggestion finds the cloud from afar, and does as well as the best square" {
@@ -31,18 +35,19 @@ test "a suggestion shifts away from the water that another craft has covered" {
 }
 
 test "there's no suggestion for a cloud that's out of reach" {
-  expect suggest(:lifeboat, Map(), flat_calm, [Spot { position: vec2(0.0, -80.0) }]) is none
+  expect suggest(:lifeboat, Map(), flat_calm, [Spot { course: still(vec2(0.0, -80.0)) }]) is none
 }
 
 test "a suggestion leaves a box whose tracks are too far apart, though it holds every raft" {
   wide = Map.of([Craft.lifeboat], craft => (craft, SearchBox(vec2(6.0, -25.0), 10.0, 60.0, 0)))
   beyond_range: List<Spot> = [
-    Spot { position: vec2(-23.0, -29.0) },
-    Spot { position: vec2(35.0, -29.0) },
+    Spot { course: still(vec2(-23.0, -29.0)) },
+    Spot { course: still(vec2(35.0, -29.0)) },
   ]
   expect suggest(:lifeboat, wide, flat_calm, beyond_range) is none
 
-  spots = [Spot { position: vec2(6.0, -22.0), weight: chance.full_weight / 100 }] + beyond_range
+  spots =
+    [Spot { course: still(vec2(6.0, -22.0)), weight: chance.full_weight / 100 }] + beyond_range
   box = suggest(:lifeboat, wide, flat_calm, spots) else panic("one raft is in reach")
   expect plan.sortie_for(:lifeboat, box) is not none
 }

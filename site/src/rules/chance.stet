@@ -27,13 +27,27 @@ pub fn either(first: Detection, second: Detection) -> Detection {
   first + (certain - first) * second / certain
 }
 
+// The chance that at least one of so many passes spots the raft, if each misses independently.
+pub fn repeated(detection: Detection, passes: Size) -> Detection {
+  claim result == in_turn(detection, passes)
+  claim if passes == 0 { result == 0 } else { detection <= result <= passes * detection }
+
+  var combined: Detection = 0
+  for _ in 0..passes { combined = either(combined, detection) }
+  combined
+}
+
+spec fn in_turn(detection: Detection, passes: Size) -> Detection {
+  if passes == 0 { 0 } else { either(in_turn(detection, passes - 1), detection) }
+}
+
 // What's left of a point's weight after a search there has missed: Bayes' rule, rounded up.
 pub fn after_miss(weight: Weight, detection: Detection) -> Weight {
   claim 0 <= result * certain - weight * (certain - detection) < certain
   claim result <= weight
   claim if detection == 0 { result == weight }
 
-  // Most points are in no box, and an i128 is slow to divide.
+  // Most rafts aren't passed, and an i128 is slow to divide.
   if detection == 0 { return weight }
   weight - weight * detection / certain
 }

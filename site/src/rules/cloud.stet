@@ -1,42 +1,57 @@
 // The places where the raft might be, what a search stands to find, and what an empty one teaches.
 import ./chance { Chance, Detection, Weight, certain, full_weight }
+import ./passes { Course, Schedule }
 import ./sea { Point }
-import ./search_box { Footprint }
 
-// One place where the raft might be. Its probability is its share of the whole cloud's weight.
-pub data Spot { position: Point, weight: Weight = full_weight }
+// One raft that might be the real one, from the hour of a search. Its probability is its share of
+// the whole cloud's weight.
+pub data Spot { course: Course, weight: Weight = full_weight }
 
-// What one craft's search covers, and how well.
-pub data Sweep { footprint: Footprint, detection: Detection }
+// The same raft as it's drawn, at any one moment.
+pub data Dot { position: Point, weight: Weight = full_weight }
 
-pub spec fn is_searched(position: Point, sweeps: [Sweep]) -> Bool {
-  any sweep in sweeps { sweep.footprint.covers(position) }
+// One craft's search, and the chance that it spots a raft each time that it passes it.
+pub data Sweep { schedule: Schedule, detection: Detection }
+
+pub fn Sweep.passes(self, course: Course) -> Size { @schedule.passes(course).size }
+
+pub fn Sweep.detection_of(self, course: Course) -> Detection {
+  chance.repeated(@detection, @passes(course))
 }
 
-// The sweeps that cover a position, taken one after another as if each missed independently.
-spec fn in_turn(position: Point, sweeps: [Sweep]) -> Detection {
+pub spec fn is_passed(course: Course, sweeps: [Sweep]) -> Bool {
+  any sweep in sweeps { sweep.passes(course) > 0 }
+}
+
+// The sweeps, taken one after another as if each missed independently.
+spec fn in_turn(course: Course, sweeps: [Sweep]) -> Detection {
   last = sweeps.last() else return 0
-  earlier = in_turn(position, sweeps[..sweeps.size - 1])
-  if last.footprint.covers(position) { chance.either(earlier, last.detection) } else { earlier }
+  chance.either(in_turn(course, sweeps[..sweeps.size - 1]), last.detection_of(course))
 }
 
-// The chance that some craft spots a raft at this position.
-pub fn detection_of(position: Point, sweeps: [Sweep]) -> Detection {
-  // However many boxes overlap, its type keeps it short of certainty. It's no worse than any one.
-  claim every sweep in sweeps {
-    if sweep.footprint.covers(position) { result >= sweep.detection }
-  }
-
-  claim if not is_searched(position, sweeps) { result == 0 }
-  claim result == in_turn(position, sweeps)
+// The chance that some craft spots a raft on this course.
+pub fn detection_of(course: Course, sweeps: [Sweep]) -> Detection {
+  // However many passes there are, its type keeps it short of certainty. It's no worse than any one
+  // craft's chance.
+  claim every sweep in sweeps { result >= sweep.detection_of(course) }
+  claim if not is_passed(course, sweeps) { result == 0 }
+  claim result == in_turn(course, sweeps)
 
   // An overlap is never worth more than its boxes added up.
-  claim result
-    <= sweeps.sum(sweep => if sweep.footprint.covers(position) { sweep.detection } else { 0 })
+  claim result <= sweeps.sum(sweep => sweep.detection_of(course))
 
-  var combined: Detection = 0
+  detection_if_passed(course, sweeps) else 0
+}
+
+fn detection_if_passed(course: Course, sweeps: [Sweep]) -> Detection? {
+  claim (result is not none) == is_passed(course, sweeps)
+
+  var combined: Detection? = none
   for sweep in sweeps {
-    if sweep.footprint.covers(position) { combined = chance.either(combined, sweep.detection) }
+    count = sweep.passes(course)
+    if count > 0 {
+      combined = chance.either(combined else 0, chance.repeated(sweep.detection, count))
+    }
   }
 
   combined
@@ -44,22 +59,22 @@ pub fn detection_of(position: Point, sweeps: [Sweep]) -> Detection {
 
 fn Spot.weight_after(self, sweeps: [Sweep]) -> Weight {
   claim result <= @weight
-  claim result == chance.after_miss(@weight, detection_of(@position, sweeps))
+  claim result == chance.after_miss(@weight, detection_of(@course, sweeps))
 
-  chance.after_miss(@weight, detection_of(@position, sweeps))
+  chance.after_miss(@weight, detection_of(@course, sweeps))
 }
 
 // The cloud once these sweeps have found nothing.
 pub fn after_empty_search(spots: [Spot], sweeps: [Sweep]) -> List<Spot> {
   claim result.size == spots.size
   claim every i, spot in spots {
-    identical(result[i].position, spot.position)
-      and result[i].weight == chance.after_miss(spot.weight, detection_of(spot.position, sweeps))
+    identical(result[i].course, spot.course)
+      and result[i].weight == chance.after_miss(spot.weight, detection_of(spot.course, sweeps))
   }
 
-  // No point gains on one that wasn't searched. The two ratios are multiplied out.
+  // No raft gains on one that wasn't passed. The two ratios are multiplied out.
   claim every j, unsearched in spots {
-    if not is_searched(unsearched.position, sweeps) {
+    if not is_passed(unsearched.course, sweeps) {
       every i, spot in spots {
         result[i].weight * unsearched.weight <= spot.weight * result[j].weight
       }
@@ -71,37 +86,43 @@ pub fn after_empty_search(spots: [Spot], sweeps: [Sweep]) -> List<Spot> {
 
 pub fn total_weight(spots: [Spot]) -> i128 { spots.sum(spot => spot.weight) }
 
-// The chance that the sweeps find the raft, which is the share of the weight that they'd remove.
+// The chances that the raft is passed at least once, that it's then seen, and of both together.
+// `seen` is none if no raft is passed.
+pub data Prospect { passed: Chance, seen: Chance?, success: Chance }
+
+// The chance that the sweeps find the raft is the share of the weight that they'd remove.
+pub fn prospect(spots: [Spot], sweeps: [Sweep]) -> Prospect {
+  spec whole = spots.sum(spot => spot.weight)
+  spec met = spots.sum(spot => if is_passed(spot.course, sweeps) { spot.weight } else { 0 })
+  spec left = spots.sum(spot => spot.weight_after(sweeps))
+  claim if whole > 0 { result.success == (whole - left) * certain / whole }
+  claim if whole > 0 { result.passed == met * certain / whole }
+  claim if result.seen is some(seen) { seen == (whole - left) * certain / met } else { met == 0 }
+
+  var found: i128 = 0, passed: i128 = 0, total: i128 = 0
+  for i, spot in spots {
+    invariant total == spots[..i].sum(earlier => earlier.weight)
+    invariant total - found == spots[..i].sum(earlier => earlier.weight_after(sweeps))
+
+    total += spot.weight
+    detection = detection_if_passed(spot.course, sweeps) else continue
+    passed += spot.weight
+    found += spot.weight - chance.after_miss(spot.weight, detection)
+  }
+
+  Prospect {
+    passed: share(passed, total),
+    seen: if passed > 0 { share(found, passed) } else { none },
+    success: share(found, total),
+  }
+}
+
 pub fn chance_of_success(spots: [Spot], sweeps: [Sweep]) -> Chance {
   spec whole = spots.sum(spot => spot.weight)
   spec left = spots.sum(spot => spot.weight_after(sweeps))
   claim if whole > 0 { result == (whole - left) * certain / whole }
 
-  var found: i128 = 0, total: i128 = 0
-  for i, spot in spots {
-    invariant total == spots[..i].sum(earlier => earlier.weight)
-    invariant total - found == spots[..i].sum(earlier => earlier.weight_after(sweeps))
-
-    found += spot.weight - spot.weight_after(sweeps)
-    total += spot.weight
-  }
-
-  share(found, total)
-}
-
-// The chance that the raft is in any of the boxes, whether or not it would be seen.
-pub fn containment(spots: [Spot], sweeps: [Sweep]) -> Chance {
-  spec whole = spots.sum(spot => spot.weight)
-  spec held = spots.sum(spot => if is_searched(spot.position, sweeps) { spot.weight } else { 0 })
-  claim if whole > 0 { result == held * certain / whole }
-
-  var inside: i128 = 0, total: i128 = 0
-  for spot in spots {
-    if sweeps.any(sweep => sweep.footprint.covers(spot.position)) { inside += spot.weight }
-    total += spot.weight
-  }
-
-  share(inside, total)
+  prospect(spots, sweeps).success
 }
 
 // The chance that all the searches so far had between them, which is the weight that has gone.

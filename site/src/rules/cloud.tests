@@ -1,20 +1,28 @@
 import vectors { vec2 }
+import ./plan
+import ./presets
+import ./samples { drifting, still }
 import ./search_box { SearchBox }
+import ./sortie { Sortie }
 
 // Four spots in a row. The first is in the west box, the second in both, the third in the east box
 // and the last in neither.
-const row = List.filled_by(4, i => Spot { position: vec2(10.0 * F64(i), 0.0) })
+const row = List.filled_by(4, i => Spot { course: still(vec2(10.0 * F64(i), 0.0)) })
 
 fn sweep_at(east: F64, detection: Detection) -> Sweep {
-  Sweep { footprint: SearchBox(vec2(east, 0.0), 12.0, 2.0, 90).footprint(), detection }
+  sortie = Sortie.plan(:plane, SearchBox(vec2(east, 0.0), 12.0, 2.0, 90)) catch _ {
+    panic("too far")
+  }
+
+  Sweep { schedule: Schedule(sortie), detection }
 }
 
 const overlapping = [sweep_at(5.0, 8000), sweep_at(15.0, 5000)]
 
 test "an overlap is counted once" {
-  expect row.map(spot => detection_of(spot.position, overlapping)) == [8000, 9000, 5000, 0]
+  expect row.map(spot => detection_of(spot.course, overlapping)) == [8000, 9000, 5000, 0]
   expect chance_of_success(row, overlapping) == 5500
-  expect containment(row, overlapping) == 7500
+  expect prospect(row, overlapping) == Prospect { passed: 7500, seen: 7333, success: 5500 }
 }
 
 test "an empty search leaves each point the chance that it was missed" {
@@ -29,8 +37,21 @@ test "the same search is worth less a second time, and the water outside it more
   // It would remove 16 + 9 + 25 of the 180 that's left.
   expect chance_of_success(after, overlapping) == 2777
   outside = [sweep_at(30.0, 0)]
-  expect containment(row, outside) == 2500
-  expect containment(after, outside) == 5555
+  expect prospect(row, outside).passed == 2500
+  expect prospect(after, outside).passed == 5555
+}
+
+test "each pass is another chance, and a raft that slips through keeps its weight" {
+  // A sweep of 1.44 miles at a spacing of 2 sees 51.32% on a pass. These get 1, 4, 0 and 2 passes.
+  sortie = Sortie.plan(:cutter, SearchBox(vec2(-11.0, 0.0), 18.0, 8.0, 0))
+  sweeps = [plan.sweep(sortie, presets.presets[0].scenario)]
+  spots = [(-12.5, 0.0, 0.0), (-15.2, 0.0, 1.8), (-11.5, 0.0, -1.8), (-14.5, 8.0, 1.8)].map(
+    ((east, north, knots)) => Spot { course: drifting(vec2(east, north), vec2(knots, 0.0)) }
+  )
+
+  expect spots.map(spot => detection_of(spot.course, sweeps) / 10) == [513, 943, 0, 763]
+  expect after_empty_search(spots, sweeps)[2].weight == full_weight
+  expect prospect(spots, sweeps).passed == 7500
 }
 
 test "a box covers what's along its heading" {

@@ -1,8 +1,8 @@
 // Smooths the cloud, to outline the water where most of its weight lies. This is only for the eye:
-// every chance is worked out from the spots themselves.
+// every chance is worked out from the rafts themselves.
 import vectors { vec2 }
 import ./bounds { Bounds }
-import ./cloud { Spot }
+import ./cloud { Dot }
 import ./sea { Point }
 
 // The grid's nodes along each side, and how many of those are left round the edge for smoothing.
@@ -12,14 +12,14 @@ const smoothing_passes = 3
 
 pub type Density { origin: Point, step: F64, values: List<F64> }
 
-pub fn Density.new(spots: [Spot]) -> Density {
-  around = Bounds.around(spots.map(spot => spot.position))
+pub fn Density.new(dots: [Dot]) -> Density {
+  around = Bounds.around(dots.map(dot => dot.position))
   step = max(max(around.extent().x, around.extent().y), 1.0) / F64(nodes - 1 - 2 * border)
   origin = around.low - vec2(step, step) * F64(border)
   var density = Density { origin, step, values: List.filled(nodes * nodes, 0.0) }
-  for spot in spots {
-    node = density.node_near(spot.position)
-    density.values[node] += F64(spot.weight)
+  for dot in dots {
+    node = density.node_near(dot.position)
+    density.values[node] += F64(dot.weight)
   }
 
   for _ in 0..smoothing_passes {
@@ -49,8 +49,8 @@ fn Density.point_of(self, node: Int) -> Point {
 }
 
 // The densest water that holds this share of the weight, as polygons that fit together like tiles.
-pub fn Density.likeliest(self, share: F64, spots: [Spot]) -> List<List<Point>> {
-  level = @level_holding(share, spots)
+pub fn Density.likeliest(self, share: F64, dots: [Dot]) -> List<List<Point>> {
+  level = @level_holding(share, dots)
   var tiles = List<List<Point>>()
   for row in 0..nodes - 1 {
     for column in 0..nodes - 1 {
@@ -62,9 +62,9 @@ pub fn Density.likeliest(self, share: F64, spots: [Spot]) -> List<List<Point>> {
   tiles
 }
 
-fn Density.level_holding(self, share: F64, spots: [Spot]) -> F64 {
-  var wanted = share * F64(cloud.total_weight(spots))
-  levels = spots.map(spot => (@values[@node_near(spot.position)], spot.weight))
+fn Density.level_holding(self, share: F64, dots: [Dot]) -> F64 {
+  var wanted = share * F64(dots.sum(dot => dot.weight))
+  levels = dots.map(dot => (@values[@node_near(dot.position)], dot.weight))
   for (level, weight) in levels.sorted_by(pair => -pair.0) {
     wanted -= F64(weight)
     if wanted <= 0.0 { return level }

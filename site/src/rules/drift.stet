@@ -1,6 +1,7 @@
 // Turns a scenario into many rafts that might be the real one, and follows each as it drifts.
 import random { Rng }
 import vectors { vec2 }
+import ./passes { Course }
 import ./scenario { Scenario, Seed }
 import ./sea { Point }
 
@@ -105,4 +106,13 @@ pub fn Wake.at(self, hours: F64) -> Point {
   last = @hourly.size - 1
   hour = hours.floor().to_int_clamped(0, last)
   @hourly[hour].mix(@hourly[min(hour + 1, last)], hours - F64(hour))
+}
+
+// The part of the wake that a search at this hour meets.
+pub fn Wake.course_from(self, hour: Int) -> Course {
+  claim every later, point in result { identical(point, @at(F64(hour + later))) }
+
+  var course: Course = [@hourly[0]; passes.hours_followed + 1]
+  for later in 0..course.size { course[later] = @at(F64(hour + later)) }
+  course
 }

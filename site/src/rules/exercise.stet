@@ -3,7 +3,7 @@
 import fields
 import json { Json }
 import ./chance { Chance, full_weight }
-import ./cloud { Spot }
+import ./cloud { Dot, Spot }
 import ./craft { Craft }
 import ./drift { Wake }
 import ./plan { Plan }
@@ -119,15 +119,18 @@ pub fn clouds(scenario: Scenario, empty_searches: [Plan], wakes: [Wake]) -> List
     every i, wake in wakes {
       result[index + 1][i].weight == chance.after_miss(
         result[index][i].weight,
-        cloud.detection_of(wake.at(F64(hour_of(scenario, index))), plan.sweeps(search, scenario)),
+        cloud.detection_of(
+          wake.course_from(hour_of(scenario, index)),
+          plan.sweeps(search, scenario),
+        ),
       )
     }
   }
 
-  // No raft gains on one that wasn't searched, then or later. That one's weight stays as it was...
+  // No raft gains on one that wasn't passed, then or later. That one's weight stays as it was...
   claim every index, search in empty_searches {
     every i, wake in wakes {
-      plan.is_in_a_box(wake.at(F64(hour_of(scenario, index))), search)
+      plan.is_passed_by_a_craft(wake.course_from(hour_of(scenario, index)), search)
         or result[index + 1][i].weight == result[index][i].weight
     }
   }
@@ -139,32 +142,47 @@ pub fn clouds(scenario: Scenario, empty_searches: [Plan], wakes: [Wake]) -> List
     }
   }
 
-  var all: List<List<Spot>> = [wakes.map(wake => Spot { position: wake.at(0.0) })]
+  var all: List<List<Spot>> = [wakes.map(wake => Spot { course: wake.course_from(0) })]
   for index, search in empty_searches {
-    searched = drifted(all[index], wakes, F64(hour_of(scenario, index)))
+    searched = drifted(all[index], wakes, hour_of(scenario, index))
     all.push(cloud.after_empty_search(searched, plan.sweeps(search, scenario)))
   }
 
   prove every index, search in empty_searches {
     every wake in wakes {
-      if cloud.is_searched(wake.at(F64(hour_of(scenario, index))), plan.sweeps(search, scenario)) {
-        plan.is_in_a_box(wake.at(F64(hour_of(scenario, index))), search)
+      if cloud.is_passed(
+        wake.course_from(hour_of(scenario, index)),
+        plan.sweeps(search, scenario),
+      ) {
+        plan.is_passed_by_a_craft(wake.course_from(hour_of(scenario, index)), search)
       }
     }
   } by {
-    plan.only_boxes_are_searched(search, scenario, wake.at(F64(hour_of(scenario, index))))
+    plan.only_craft_pass_rafts(search, scenario, wake.course_from(hour_of(scenario, index)))
   }
 
   all
 }
 
-// The same rafts at another time.
-pub fn drifted(spots: [Spot], wakes: [Wake], hours: F64) -> List<Spot> {
+// The same rafts, for a search at another hour.
+pub fn drifted(spots: [Spot], wakes: [Wake], hour: Int) -> List<Spot> {
+  require spots.size == wakes.size
+  claim result.size == spots.size and every i, spot in spots { result[i].weight == spot.weight }
+  claim every i, wake in wakes { identical(result[i].course, wake.course_from(hour)) }
+
+  List.filled_by(spots.size, i => Spot {
+    course: wakes[i].course_from(hour),
+    weight: spots[i].weight,
+  })
+}
+
+// The same rafts, as they're drawn at any time.
+pub fn dots_at(spots: [Spot], wakes: [Wake], hours: F64) -> List<Dot> {
   require spots.size == wakes.size
   claim result.size == spots.size and every i, spot in spots { result[i].weight == spot.weight }
   claim every i, wake in wakes { identical(result[i].position, wake.at(hours)) }
 
-  List.filled_by(spots.size, i => Spot { ..spots[i], position: wakes[i].at(hours) })
+  List.filled_by(spots.size, i => Dot { position: wakes[i].at(hours), weight: spots[i].weight })
 }
 
 pub data LogEntry { number: Int, hour: Int, area: F64, chance: Chance, chance_so_far: Chance }
@@ -184,7 +202,7 @@ pub fn log(scenario: Scenario, searches: [Plan], wakes: [Wake]) -> List<LogEntry
 
   claim every index, entry in result {
     entry.chance == cloud.chance_of_success(
-      drifted(stages[index], wakes, F64(entry.hour)),
+      drifted(stages[index], wakes, entry.hour),
       plan.sweeps(searches[index], scenario),
     )
   }
@@ -192,7 +210,7 @@ pub fn log(scenario: Scenario, searches: [Plan], wakes: [Wake]) -> List<LogEntry
   history = clouds(scenario, searches, wakes)
   List.filled_by(searches.size, index => {
     hour = hour_of(scenario, index)
-    before = drifted(history[index], wakes, F64(hour))
+    before = drifted(history[index], wakes, hour)
     LogEntry {
       number: index + 1,
       hour,

@@ -2,10 +2,13 @@ import vectors { vec2 }
 import ./chance { Detection, full_weight }
 import ./cloud { Sweep }
 import ./craft { Craft }
-import ./plain_model { chance_of_missing }
-import ./samples { Sketch, flat_calm }
+import ./passes { Schedule }
+import ./plain_model { chance_of_missing, minutes_of_passes }
+import ./presets { presets }
+import ./samples { Sketch, alone, flat_calm, four_craft, still, trawler, with_the_drift }
 import ./sea { Point }
 import ./search_box { SearchBox }
+import ./sortie { Sortie }
 
 // At 1 knot the cloud is 10 miles east for the first search, and 16 for the second.
 const setting_east = Scenario { ..flat_calm, current_toward: 90, current_tenths: 10 }
@@ -16,14 +19,17 @@ fn helicopter_at(east: F64) -> Plan {
 
 expect Craft.all.all(craft => craft.endurance <= hours_between_searches * 60)
 
-test "each search lowers just the rafts that were in its box at its own hour" {
+test "each search lowers just the rafts that were passed in its own hours" {
   wakes = wakes_for(setting_east)
   [_, first, second] = clouds(setting_east, [helicopter_at(10.0), helicopter_at(18.0)], wakes)
     else panic("there should be three")
+  early = Sortie.plan(:helicopter, helicopter_at(10.0)[:helicopter])
+  late = Sortie.plan(:helicopter, helicopter_at(18.0)[:helicopter])
   for i, wake in wakes {
-    (early, late) = (wake.at(10.0), wake.at(16.0))
-    expect (first[i].weight < full_weight) == (7.0 <= early.x <= 13.0 and early.y.abs() <= 3.0)
-    expect (second[i].weight < first[i].weight) == (15.0 <= late.x <= 21.0 and late.y.abs() <= 3.0)
+    expect (first[i].weight == full_weight)
+      == minutes_of_passes(early, wake.hourly[10..]).is_empty()
+    expect (second[i].weight == first[i].weight)
+      == minutes_of_passes(late, wake.hourly[16..]).is_empty()
   }
 }
 
@@ -75,7 +81,8 @@ test "the running chance is that of the first search, or failing that the second
   searches = [helicopter_at(10.0), helicopter_at(18.0)]
   [first, second] = log(setting_east, searches, wakes_for(setting_east)) else panic("two lines")
   expect (first.hour, second.hour, second.area) == (10, 16, 36.0)
-  expect first.chance_so_far == first.chance and first.chance > 3000
+  missed = wakes_for(setting_east).sum(wake => chance_of_missing(wake, setting_east, searches[..1]))
+  expect first.chance_so_far == first.chance and is_about(first.chance, 100.0 - missed / 20.0)
   expect (second.chance_so_far - chance.either(first.chance, second.chance)).abs() <= 2
 }
 
@@ -119,10 +126,68 @@ test "rounding never shows in a chance, however thorough an exercise's searches 
   detections: [Detection; most_searches],
 ) {
   box = SearchBox(vec2(0.0, 0.0), 1.0, 1.0, 0)
-  var spots: List<Spot> = [Spot { position: box.center() }]
+  var spots: List<Spot> = [Spot { course: still(box.center()) }]
   for detection in detections {
-    sweep = Sweep { footprint: box.footprint(), detection }
+    sweep = Sweep { schedule: Schedule(Sortie.plan(:plane, box)), detection }
     expect cloud.chance_of_success(spots, [sweep]) == detection
     spots = cloud.after_empty_search(spots, [sweep])
   }
+}
+
+// The cloud that a search is planned over, after these empty ones.
+fn spots_after(scenario: Scenario, searches: [Plan]) -> List<Spot> {
+  wakes = wakes_for(scenario)
+  drifted(clouds(scenario, searches, wakes)[searches.size], wakes, hour_of(scenario, searches.size))
+}
+
+// The percentages are unrounded, and the rules round each pass's chance to a ten-thousandth.
+fn is_about(found: Chance, percent: F64) -> Bool { (F64(found) / 100.0).is_near(percent, 0.025) }
+
+test "a box that works with the drift passes rafts again, and one that works against it doesn't" {
+  (heading, counts, passed, seen, success) =
+    each((50, [467, 334, 3], 40.20, 50.94, 20.48), (230, [895, 0, 0], 44.75, 40.76, 18.24))
+  sortie = Sortie.plan(:cutter, SearchBox { ..with_the_drift, heading })
+  (spots, sweep) = (spots_after(trawler, []), plan.sweep(sortie, trawler))
+  expect sortie.tracks == 4
+  expect [1, 2, 3].map(times => spots.count(spot => sweep.passes(spot.course) == times)) == counts
+  odds = cloud.prospect(spots, [sweep])
+  expect is_about(odds.passed, passed) and is_about(odds.success, success)
+  expect is_about(odds.seen else 0, seen)
+}
+
+test "four craft's chances go by their passes, in this search and the next" {
+  spots = spots_after(trawler, [])
+  sweeps = plan.sweeps(four_craft(), trawler)
+  for i, percent in [28.40, 39.76, 20.48, 10.96] {
+    expect is_about(cloud.chance_of_success(spots, [sweeps[i]]), percent)
+  }
+
+  expect cloud.prospect(spots, sweeps).passed == 7430
+  expect spots_after(trawler, [four_craft()]).count(spot => spot.weight == full_weight) == 514
+  searches = [four_craft(), alone(:plane, SearchBox(vec2(17.0, 0.0), 20.0, 16.0, 44))]
+  [first, second] = log(trawler, searches, wakes_for(trawler)) else panic("two lines")
+  expect is_about(first.chance, 59.09) and is_about(second.chance, 15.41)
+  expect is_about(second.chance_so_far, 65.39)
+}
+
+test "in the fifth search, each beached raft in the box is passed once, and no other is" {
+  lee_shore = presets[2].scenario
+  box = SearchBox(vec2(14.0, 25.0), 24.0, 8.0, 80)
+  sweep = plan.sweep(Sortie.plan(:plane, box), lee_shore)
+  ashore = wakes_for(lee_shore)
+    .map(wake => wake.course_from(hour_of(lee_shore, 4)))
+    .filter(course => course[0] == course[1])
+  inside = ashore.filter(course => box.footprint().covers(course[0]))
+  expect (ashore.size, inside.size) == (1655, 898)
+  expect inside.all(course => sweep.passes(course) == 1)
+    and ashore.sum(course => sweep.passes(course)) == 898
+}
+
+test "at the edge of range, a box that leads the drift beats one that's over the cloud" {
+  (box, percent) = each(
+    (SearchBox(vec2(11.1, -36.5), 9.0, 10.0, 0), 11.23),
+    (SearchBox(vec2(15.1, -40.1), 17.8, 6.8, 356), 19.22),
+  )
+  far = presets[3].scenario
+  expect is_about(log(far, [alone(:cutter, box)], wakes_for(far))[0].chance, percent)
 }

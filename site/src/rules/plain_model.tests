@@ -1,18 +1,11 @@
-// README.md's model of a search, in plain floats. It takes the drift and the number of tracks from
-// the rules, and works out the hours, the geometry and the chances for itself.
+// README.md's model of a search, in plain floats. It takes the drift and the routes from the
+// rules, and works out the hours, the geometry and the chances for itself.
 import vectors { vec2 }
 import ./drift { Wake }
 import ./plan { Plan }
 import ./scenario { Scenario }
 import ./sea { Point }
-import ./search_box { SearchBox }
 import ./sortie { Sortie }
-
-fn is_inside(box: SearchBox, raft: Point) -> Bool {
-  (east, north, angle) = (raft.x - box.east, raft.y - box.north, F64(box.heading).to_radians())
-  (east * angle.sin() + north * angle.cos()).abs() <= box.length / 2.0
-    and (east * angle.cos() - north * angle.sin()).abs() <= box.width / 2.0
-}
 
 // Where a raft is so many minutes after the launch, given where it is at each whole hour.
 pub fn raft_at(path: [Point], minutes: F64) -> Point {
@@ -42,8 +35,8 @@ pub fn minutes_of_passes(sortie: Sortie, path: [Point]) -> List<F64> {
     var early = begins, late = clock
     for _ in 0..40 {
       now = (early + late) / 2.0
-      is_ahead = (raft_at(path, now) - start).dot(direction)
-        > box.length * (now - begins) / (clock - begins)
+      is_ahead =
+        (raft_at(path, now) - start).dot(direction) > box.length * (now - begins) / (clock - begins)
       if is_ahead { early = now } else { late = now }
     }
 
@@ -58,10 +51,10 @@ pub fn chance_of_missing(wake: Wake, scenario: Scenario, searches: [Plan]) -> F6
   var missed = 1.0
   for index, search in searches {
     for craft, box in search {
-      if not is_inside(box, wake.hourly[scenario.hours_adrift + 6 * index]) { continue }
       sortie = Sortie.plan(craft, box) catch _ { continue }
       if box.width > 10.0 * F64(sortie.tracks) { continue }
-      missed *= (-craft.sweep_width(scenario) * F64(sortie.tracks) / box.width).exp()
+      passes = minutes_of_passes(sortie, wake.hourly[scenario.hours_adrift + 6 * index..]).size
+      missed *= (-craft.sweep_width(scenario) * F64(passes * sortie.tracks) / box.width).exp()
     }
   }
 

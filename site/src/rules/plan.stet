@@ -2,8 +2,8 @@
 import ./chance { Detection }
 import ./cloud { Sweep }
 import ./craft { Craft }
+import ./passes { Course, Schedule }
 import ./scenario { Scenario }
-import ./sea { Point }
 import ./search_box { SearchBox }
 import ./sortie { Sortie }
 
@@ -40,19 +40,20 @@ pub fn coverage(sortie: Sortie, scenario: Scenario) -> F64 {
   sortie.craft.sweep_width(scenario) / sortie.spacing()
 }
 
+// The chance of spotting a raft on one pass.
 pub fn detection(sortie: Sortie, scenario: Scenario) -> Detection {
   chance.detection_at(coverage(sortie, scenario))
 }
 
 pub fn sweep(sortie: Sortie, scenario: Scenario) -> Sweep {
-  claim identical(result.footprint, sortie.box.footprint())
+  claim identical(result.schedule, Schedule(sortie))
   claim result.detection == detection(sortie, scenario)
 
-  Sweep { footprint: sortie.box.footprint(), detection: detection(sortie, scenario) }
+  Sweep { schedule: Schedule(sortie), detection: detection(sortie, scenario) }
 }
 
-pub spec fn is_in_a_box(position: Point, plan: Plan) -> Bool {
-  any _, box in plan { box.footprint().covers(position) }
+pub spec fn is_passed_by_a_craft(course: Course, plan: Plan) -> Bool {
+  any sortie in sorties(plan) { not Schedule(sortie).passes(course).is_empty() }
 }
 
 pub fn sweeps(plan: Plan, scenario: Scenario) -> List<Sweep> {
@@ -62,7 +63,7 @@ pub fn sweeps(plan: Plan, scenario: Scenario) -> List<Sweep> {
   sorties(plan).map(sortie => sweep(sortie, scenario))
 }
 
-// No water counts as searched unless the trainee laid a box over it.
-pub proof fn only_boxes_are_searched(plan: Plan, scenario: Scenario, position: Point) {
-  claim if cloud.is_searched(position, sweeps(plan, scenario)) { is_in_a_box(position, plan) }
+// No raft counts as searched for unless a craft that the trainee sent has passed it.
+pub proof fn only_craft_pass_rafts(plan: Plan, scenario: Scenario, course: Course) {
+  claim if cloud.is_passed(course, sweeps(plan, scenario)) { is_passed_by_a_craft(course, plan) }
 }

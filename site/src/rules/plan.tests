@@ -1,5 +1,6 @@
 import vectors { vec2 }
-import ./samples { Sketch, flat_calm }
+import ./samples { Sketch, flat_calm, still }
+import ./sea { Point }
 
 test "each craft's chance at its tightest spacing is the one worked out by hand" {
   // In fog and a strong breeze, these are 1 - e^-x for coverages of 1.44, 0.576, 2.592 and 2.16.
@@ -21,7 +22,7 @@ test "wind narrows a sweep above 15 knots and again above 25, and so does haze" 
 
 test "the lifeboat gets no credit for a raft that's 30 miles to the side of its one track" {
   wide = Map.of([Craft.lifeboat], craft => (craft, SearchBox(vec2(6.0, -25.0), 10.0, 60.0, 0)))
-  expect cloud.detection_of(vec2(36.0, -25.0), sweeps(wide, flat_calm)) == 0
+  expect cloud.detection_of(still(vec2(36.0, -25.0)), sweeps(wide, flat_calm)) == 0
 }
 
 fn miles_from_tracks(raft: Point, sortie: Sortie) -> F64 {
@@ -43,7 +44,8 @@ test "a craft gets credit only within five miles of a track" (craft: Craft, sket
   for ahead in -3..=3 {
     for across in -14..=14 {
       raft = box.point_at(box.length * F64(ahead) / 4.0, box.width * F64(across) / 24.0)
-      expect cloud.detection_of(raft, credit) == 0 or miles_from_tracks(raft, planned) <= 5.0005
+      expect cloud.detection_of(still(raft), credit) == 0
+        or miles_from_tracks(raft, planned) <= 5.0005
     }
   }
 }

@@ -125,22 +125,3 @@ pub fn Route.traveled(self, minutes: F64) -> List<Point> {
 
   points
 }
-
-// How many minutes after leaving its base the craft's pattern passes closest to a point.
-pub fn Route.closest_approach(self, point: Point) -> F64 {
-  var miles = 0.0, passes = List<(F64, F64)>()
-  for i in 1..@waypoints.size - 1 {
-    from = @waypoints[i - 1].point()
-    leg = @waypoints[i].point() - from
-    direction = leg.normalize_or_zero()
-    along = (point - from).dot(direction).clamp(0.0, leg.length())
-    if i > 1 {
-      passes.push(((from + direction * along - point).length(), miles + along))
-    }
-
-    miles += leg.length()
-  }
-
-  (_, miles_out) = passes.min_by(((gap, _)) => gap) else return 0.0
-  miles_out / F64(@limits.knots) * 60.0
-}

@@ -34,9 +34,3 @@ test "a craft reaches each waypoint when its speed says" {
   route = Route.through(triangle, one_hour) else panic("it should fit")
   expect route.hours_to_waypoints() == [0.0, 3.0 / 12.0, 7.0 / 12.0, 1.0]
 }
-
-test "the closest approach is on the pattern, and not on the way there" {
-  route = Route.through(triangle, one_hour) else panic("it should fit")
-  expect route.closest_approach(vec2(4.0, 3.0)) == 30.0
-  expect route.closest_approach(vec2(1.0, 0.0)) == 15.0
-}

@@ -1,6 +1,9 @@
 // Plain values for the tests of the rules to start from.
 import vectors { vec2 }
+import ./craft { Craft }
 import ./passes { Course }
+import ./plan { Plan }
+import ./presets { presets }
 import ./scenario { Scenario }
 import ./sea { Point }
 import ./search_box { SearchBox }
@@ -17,6 +20,22 @@ pub const flat_calm = Scenario {
   current_tenths: 0,
   visibility: :clear,
   seed: 1,
+}
+
+pub const trawler = presets[0].scenario
+
+pub fn alone(craft: Craft, box: SearchBox) -> Plan { Map.of([craft], sent => (sent, box)) }
+
+// A box on the trawler's cloud whose tracks work the same way as the drift.
+pub const with_the_drift = SearchBox(vec2(8.0, 0.0), 16.0, 11.0, 50)
+
+// A plan for the trawler's first search, which was worth 71% while the cloud held still.
+pub fn four_craft() -> Plan {
+  var search = alone(:cutter, with_the_drift)
+  search[:helicopter] = SearchBox(vec2(8.0, 4.0), 9.0, 13.0, 300)
+  search[:plane] = SearchBox(vec2(9.0, 4.0), 19.0, 14.0, 44)
+  search[:lifeboat] = SearchBox(vec2(8.0, 9.0), 13.0, 13.0, 324)
+  search
 }
 
 pub fn drifting(start: Point, knots: Point) -> Course {

@@ -1,4 +1,4 @@
-// What a box would be worth at other sizes. A larger one holds more of the cloud, but spreads the
+// What a box would be worth at other sizes. A larger one passes more of the cloud, but spreads the
 // same miles of track more thinly.
 import ./chance { Chance }
 import ./cloud { Spot }
@@ -7,15 +7,16 @@ import ./scenario { Scenario }
 import ./search_box { SearchBox }
 import ./sortie { Sortie }
 
-pub data Odds { box: SearchBox, in_box: Chance, seen: Chance, success: Chance }
+pub data Odds { box: SearchBox, passed: Chance, seen: Chance, success: Chance }
 
 pub fn odds_of(sortie: Sortie, scenario: Scenario, spots: [Spot]) -> Odds {
   sweep = plan.sweep(sortie, scenario)
+  prospect = cloud.prospect(spots, [sweep])
   Odds {
     box: sortie.box,
-    in_box: cloud.containment(spots, [sweep]),
-    seen: sweep.detection,
-    success: cloud.chance_of_success(spots, [sweep]),
+    passed: prospect.passed,
+    seen: prospect.seen else sweep.detection,
+    success: prospect.success,
   }
 }
 

@@ -1,12 +1,12 @@
 import vectors { vec2 }
 import ./drift
-import ./samples { flat_calm }
+import ./samples { flat_calm, still }
 
-test "growing a box trades detection for containment, and success peaks in between" {
-  spots = drift.wakes(flat_calm, 10).map(wake => Spot { position: wake.at(10.0) })
+test "growing a box trades detection for the share that's passed, and success peaks in between" {
+  spots = drift.wakes(flat_calm, 10).map(wake => Spot { course: still(wake.at(10.0)) })
   sortie = Sortie.plan(:helicopter, SearchBox(vec2(0.0, 0.0), 8.0, 8.0, 0))
   sizes = curve(sortie, flat_calm, spots)
-  for i in 1..sizes.size { expect sizes[i].in_box >= sizes[i - 1].in_box }
+  for i in 1..sizes.size { expect sizes[i].passed >= sizes[i - 1].passed }
   expect sizes[0].seen > 9500 and sizes[sizes.size - 1].seen < 1500
 
   // With about 150 miles of track over a cloud whose deviation is 3.2 miles, the best square has
@@ -17,8 +17,16 @@ test "growing a box trades detection for containment, and success peaks in betwe
 
 test "the curve stops at the last size whose tracks are close enough" {
   widest = Sortie.plan(:lifeboat, SearchBox(vec2(6.0, 0.0), 30.0, 20.0, 0))
-  sizes = curve(widest, flat_calm, [Spot { position: vec2(6.0, 0.0) }])
+  sizes = curve(widest, flat_calm, [Spot { course: still(vec2(6.0, 0.0)) }])
 
   // Of the areas that are tried, 23 are under its 600 square miles.
   expect sizes.size == 24 and sizes[23].box == widest.box
+}
+
+test "a craft that passes no raft is shown the chance of one pass" {
+  sortie = Sortie.plan(:cutter, SearchBox(vec2(-11.0, 0.0), 18.0, 8.0, 0))
+  odds = odds_of(sortie, flat_calm, [Spot { course: still(vec2(9.0, 0.0)) }])
+
+  // 1 - e^-0.9 is 59.34%.
+  expect (odds.passed, odds.seen, odds.success) == (0, 5934, 0)
 }

@@ -5,9 +5,9 @@ import ./chance { certain }
 import ./craft { Craft }
 import ./drift { Wake }
 import ./exercise { Exercise }
+import ./passes { Course }
 import ./plan { Plan }
 import ./scenario { Scenario, Seed }
-import ./sea { Point }
 import ./sortie { Sortie }
 
 pub data Sighting { craft: Craft, minutes_out: F64 }
@@ -20,7 +20,7 @@ pub fn real_wake(scenario: Scenario, empty_searches: [Plan], wakes: [Wake]) -> W
   var real = rng.below(wakes.size)
   for index, search in empty_searches {
     earlier = Exercise { scenario, empty_searches: copy empty_searches[..index], plan: search }
-    if sighting(earlier, wakes[real].at(F64(earlier.hour()))) is none { continue }
+    if sighting(earlier, wakes[real].course_from(earlier.hour())) is none { continue }
     left = exercise.clouds(scenario, empty_searches, wakes)[index + 1]
     real = rng.weighted(left.map(spot => F64(spot.weight))) else panic("every weight is positive")
   }
@@ -28,33 +28,46 @@ pub fn real_wake(scenario: Scenario, empty_searches: [Plan], wakes: [Wake]) -> W
   wakes[real]
 }
 
-// The first craft of the exercise's plan to spot a raft at this position, if any does.
-pub fn sighting(exercise: Exercise, raft: Point) -> Sighting? uses nothing {
+// The earliest sighting of a raft on this course by the exercise's plan, if there's any.
+pub fn sighting(exercise: Exercise, raft: Course) -> Sighting? uses nothing {
   claim (result is none)
-    == every sortie in plan.sorties(exercise.plan) { not would_see(sortie, exercise, raft) }
+    == every sortie in plan.sorties(exercise.plan) { sighting_by(sortie, exercise, raft) is none }
 
   // The craft that gets the credit is one that saw it.
   claim if result is some(seen) {
     any sortie in plan.sorties(exercise.plan) {
-      sortie.craft == seen.craft and would_see(sortie, exercise, raft)
+      identical(sighting_by(sortie, exercise, raft), some(seen))
     }
   }
 
-  spotters = plan.sorties(exercise.plan).filter(sortie => would_see(sortie, exercise, raft))
-  first = try spotters.min_by(sortie => sortie.route.closest_approach(raft))
-  prove would_see(first, exercise, raft)
-  Sighting { craft: first.craft, minutes_out: first.route.closest_approach(raft) }
+  plan.sorties(exercise.plan)
+    .filter_map(sortie => sighting_by(sortie, exercise, raft))
+    .min_by(seen => seen.minutes_out)
 }
 
-fn would_see(sortie: Sortie, exercise: Exercise, raft: Point) -> Bool {
-  spec own_luck = luck(exercise.scenario.seed, watch_of(exercise.empty_searches.size, sortie.craft))
-  claim result
-    == (sortie.box.footprint().covers(raft)
-      and own_luck < plan.detection(sortie, exercise.scenario))
+// One draw settles all of a craft's passes. It sees the raft at the first pass that brings its
+// chance so far above that draw, which comes to the same as a draw for each.
+fn sighting_by(sortie: Sortie, exercise: Exercise, raft: Course) -> Sighting? {
+  spec stated = plan.sweep(sortie, exercise.scenario)
+  spec draw = luck(exercise.scenario.seed, watch_of(exercise.empty_searches.size, sortie.craft))
+  claim (result is not none) == (draw < stated.detection_of(raft))
 
-  watch = watch_of(exercise.empty_searches.size, sortie.craft)
+  // A raft is seen only at a pass.
+  claim if result is some(seen) {
+    seen.craft == sortie.craft and any pass in stated.schedule.passes(raft) {
+      identical(seen.minutes_out, pass.hours * 60.0)
+    }
+  }
+
+  own_luck = luck(exercise.scenario.seed, watch_of(exercise.empty_searches.size, sortie.craft))
   sweep = plan.sweep(sortie, exercise.scenario)
-  sweep.footprint.covers(raft) and luck(exercise.scenario.seed, watch) < sweep.detection
+  for earlier, pass in sweep.schedule.passes(raft) {
+    if own_luck < chance.repeated(sweep.detection, earlier + 1) {
+      return Sighting { craft: sortie.craft, minutes_out: pass.hours * 60.0 }
+    }
+  }
+
+  none
 }
 
 // The lookouts' luck is fixed by the seed, so launching the same plan again changes nothing.

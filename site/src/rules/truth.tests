@@ -1,7 +1,9 @@
 import vectors { vec2 }
 import ./cloud { Spot }
-import ./samples { flat_calm }
+import ./plain_model { minutes_of_passes, raft_at }
+import ./samples { drifting, flat_calm, four_craft, still, trawler }
 import ./search_box { SearchBox }
+import ./sea
 
 fn two_aircraft(scenario: Scenario) -> Exercise {
   var planned = Exercise { scenario }
@@ -11,16 +13,16 @@ fn two_aircraft(scenario: Scenario) -> Exercise {
 }
 
 test "over many seeds, the raft is found as often as the plan's chance says" {
-  wakes = drift.wakes(flat_calm, 10)
+  wakes = drift.wakes(flat_calm, 16)
   var found = 0
   for seed in 1..=2000 {
     scenario = Scenario { ..flat_calm, seed }
-    raft = real_wake(scenario, [], wakes).at(10.0)
+    raft = real_wake(scenario, [], wakes).course_from(10)
     if sighting(two_aircraft(scenario), raft) is not none { found += 1 }
   }
 
   sweeps = plan.sweeps(two_aircraft(flat_calm).plan, flat_calm)
-  stated = cloud.chance_of_success(wakes.map(wake => Spot { position: wake.at(10.0) }), sweeps)
+  stated = cloud.chance_of_success(wakes.map(wake => Spot { course: wake.course_from(10) }), sweeps)
 
   // Three standard deviations of 2000 tries come to about 3%.
   expect (found * certain / 2000 - stated).abs() < 330
@@ -34,7 +36,7 @@ fn nth_search(index: Int) -> Plan {
 
 fn is_found(planned: Exercise, wakes: [Wake]) -> Bool {
   wake = real_wake(planned.scenario, planned.empty_searches, wakes)
-  sighting(planned, wake.at(F64(planned.hour()))) is not none
+  sighting(planned, wake.course_from(planned.hour())) is not none
 }
 
 type Step = mark | launch
@@ -83,7 +85,7 @@ test "a search that really misses the raft leaves it where it is" {
 
 test "a raft outside every box is never spotted" {
   scenario = Scenario { ..flat_calm, seed: each(1..=20) }
-  expect sighting(two_aircraft(scenario), vec2(8.0, -8.0)) is none
+  expect sighting(two_aircraft(scenario), still(vec2(8.0, -8.0))) is none
 }
 
 test "however often a craft has missed, its next search has the stated chance" {
@@ -96,7 +98,7 @@ test "however often a craft has missed, its next search has the stated chance" {
     for index in 0..5 {
       repeated.plan = search
       tried[index] += 1
-      if sighting(repeated, box.center()) is not none {
+      if sighting(repeated, still(box.center())) is not none {
         found[index] += 1
         break
       }
@@ -118,7 +120,60 @@ test "of two craft that would see the raft, the one that gets there first finds 
   raft = vec2(6.0, 20.0)
   var planned = Exercise { scenario: flat_calm }
   planned.plan[:cutter] = SearchBox(raft, 1.0, 1.0, 0)
-  expect sighting(planned, raft)?.craft == Craft.cutter
+  expect sighting(planned, still(raft))?.craft == Craft.cutter
   planned.plan[:lifeboat] = SearchBox(raft, 1.0, 1.0, 0)
-  expect sighting(planned, raft)?.craft == Craft.lifeboat
+  expect sighting(planned, still(raft))?.craft == Craft.lifeboat
+}
+
+test "each pass has its own chance of being the one that sees the raft" {
+  // This raft is passed four times, and one pass sees 51.3% of the rafts that are still unseen.
+  raft = drifting(vec2(-15.2, 0.0), vec2(1.8, 0.0))
+  search = Map.of([Craft.cutter], craft => (craft, SearchBox(vec2(-11.0, 0.0), 18.0, 8.0, 0)))
+  minutes = List.filled_by(4000, i => i + 1).filter_map(seed => {
+    seen = try sighting(Exercise { scenario: Scenario { ..trawler, seed }, plan: search }, raft)
+    seen.minutes_out.to_fixed(1)
+  })
+
+  var unseen = 4000
+  for pass in ["40.0", "106.7", "173.3", "240.0"] {
+    seen = minutes.count(minute => minute == pass)
+    expect F64(seen).is_near(0.513 * F64(unseen), 3.5 * (0.25 * F64(unseen)).sqrt())
+    unseen -= seen
+  }
+
+  expect minutes.size == 4000 - unseen
+}
+
+test "over a thousand cases, four craft find the raft as often as shown, and only at a pass" {
+  set_time_limit(120s)
+  sorties = plan.sorties(four_craft())
+  var finds = 0, shown = 0
+  for seed in 1..=1000 {
+    scenario = Scenario { ..trawler, seed }
+    wakes = drift.wakes(scenario, 18)
+    spots = wakes.map(wake => Spot { course: wake.course_from(12) })
+    shown += cloud.chance_of_success(spots, plan.sweeps(four_craft(), scenario))
+
+    raft = real_wake(scenario, [], wakes).course_from(12)
+    seen = sighting(Exercise { scenario, plan: four_craft() }, raft) else continue
+    finds += 1
+    finder = sorties.first_where(sortie => sortie.craft == seen.craft) else panic("it wasn't sent")
+    expect minutes_of_passes(finder, raft).any(minutes => minutes.is_near(seen.minutes_out, 1e-6))
+
+    // A trail that ends on a track has the base, both ends of each earlier track, and two more.
+    trail = finder.route.traveled(seen.minutes_out)
+    gap = raft_at(raft, seen.minutes_out) - trail[trail.size - 1]
+    expect trail.size % 2 == 1 and gap.dot(sea.toward(F64(finder.box.heading))).abs() < 0.0005
+    expect gap.length() <= finder.spacing() / 2.0 + 0.0005
+
+    // No craft would have seen it sooner on its own.
+    for craft, box in four_craft() {
+      alone = sighting(Exercise { scenario }.with_box(craft, box), raft) else continue
+      expect alone.minutes_out >= seen.minutes_out
+    }
+  }
+
+  // The first case's own cloud gives 59%, and others differ from it by a point or two. Three
+  // standard deviations of 1000 tries come to 47.
+  expect 5700 < shown / 1000 < 6100 and (finds - shown / certain).abs() < 47
 }
