@@ -3,6 +3,7 @@ import vectors { vec2 }
 import ../chart/paths
 import ../desk
 import ../rules/chance { Chance, certain }
+import ../rules/estimate { Estimator }
 import ../rules/sortie { Sortie }
 import ../rules/tradeoff { Odds, areas }
 import ../words
@@ -25,7 +26,8 @@ fn line(sizes: [Odds], figure: fn(Odds) -> Chance) -> Text {
 }
 
 pub view TradeoffPlot(sortie: Sortie, now: Odds) {
-  live sizes = tradeoff.curve(sortie, desk.scenario, desk.spots)
+  live estimator = Estimator(desk.spots)
+  live sizes = tradeoff.curve(sortie, desk.scenario, @estimator)
   live peak: Odds = @sizes.max_by(odds => odds.success) else now
 
   <svg

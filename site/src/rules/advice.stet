@@ -3,6 +3,7 @@ import vectors { vec2 }
 import ./chance { Chance }
 import ./cloud { Spot }
 import ./craft { Craft }
+import ./estimate { Estimator }
 import ./plan { Plan }
 import ./scenario { Scenario }
 import ./sea { Point }
@@ -28,7 +29,7 @@ pub fn first_box(craft: Craft, spots: [Spot]) -> SearchBox {
 pub fn suggest(craft: Craft, so_far: Plan, scenario: Scenario, spots: [Spot]) -> SearchBox? {
   others = plan.sorties(so_far).filter(sortie => sortie.craft != craft)
   missed = cloud.after_empty_search(spots, others.map(sortie => plan.sweep(sortie, scenario)))
-  climb = Climb { craft, scenario, spots: missed }
+  climb = Climb { craft, scenario, estimator: Estimator(missed) }
 
   // Each start lies where one raft will be halfway through the search. The headings take turns.
   var starts: List<SearchBox> = [so_far.get(craft) else first_box(craft, spots)]
@@ -41,12 +42,12 @@ pub fn suggest(craft: Craft, so_far: Plan, scenario: Scenario, spots: [Spot]) ->
   if climb.score(best) > 0 { best } else { none }
 }
 
-// `spots` is what the other craft would miss, so a box gains little by overlapping theirs.
-type Climb { craft: Craft, scenario: Scenario, spots: List<Spot> }
+// The estimator has what the other craft would miss, so a box gains little by overlapping theirs.
+type Climb { craft: Craft, scenario: Scenario, estimator: Estimator }
 
 fn Climb.score(self, box: SearchBox) -> Chance {
   sortie = plan.sortie_for(@craft, box) else return 0
-  cloud.chance_of_success(@spots, [plan.sweep(sortie, @scenario)])
+  @estimator.prospect(plan.sweep(sortie, @scenario)).success
 }
 
 // Takes steps of one size for as long as any of them helps.

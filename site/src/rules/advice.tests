@@ -1,5 +1,6 @@
 import ./drift
-import ./samples { flat_calm, still }
+import ./presets { presets }
+import ./samples { alone, drifting, flat_calm, still }
 
 test "a first box is near the weight of the cloud, and not just its points" {
   spots = [
@@ -23,7 +24,8 @@ test "a suggestion finds the cloud from afar, and does as well as the best squar
   spots = cloud_of(flat_calm)
   astray = Map.of([Craft.helicopter], craft => (craft, SearchBox(vec2(-40.0, 0.0), 3.0, 3.0, 0)))
   box = suggest(:helicopter, astray, flat_calm, spots) else panic("the cloud is in reach")
-  expect Climb { craft: :helicopter, scenario: flat_calm, spots }.score(box) > 5800
+  expect Climb { craft: :helicopter, scenario: flat_calm, estimator: Estimator(spots) }.score(box)
+    > 5800
 }
 
 test "a suggestion shifts away from the water that another craft has covered" {
@@ -50,4 +52,20 @@ test "a suggestion leaves a box whose tracks are too far apart, though it holds 
     [Spot { course: still(vec2(6.0, -22.0)), weight: chance.full_weight / 100 }] + beyond_range
   box = suggest(:lifeboat, wide, flat_calm, spots) else panic("one raft is in reach")
   expect plan.sortie_for(:lifeboat, box) is not none
+}
+
+test "at the edge of range, a suggestion leads the drift" {
+  far = presets[3].scenario
+  spots = drift.wakes(far, 12).map(wake => Spot { course: wake.course_from(6) })
+  over_the_cloud = alone(:cutter, SearchBox(vec2(11.1, -36.5), 9.0, 10.0, 0))
+  box = suggest(:cutter, over_the_cloud, far, spots) else panic("the cloud is in reach")
+  expect cloud.chance_of_success(spots, plan.sweeps(alone(:cutter, box), far)) >= 1700
+}
+
+test "a climb turns a box half round, if working from the other side is all that helps" {
+  // Working east, the cutter passes this raft four times. Working west, it's once at most.
+  estimator = Estimator([Spot { course: drifting(vec2(-15.2, 0.0), vec2(1.8, 0.0)) }])
+  climb = Climb { craft: :cutter, scenario: flat_calm, estimator }
+  working_west = SearchBox(vec2(-11.0, 0.0), 18.0, 8.0, 180)
+  expect climb.improve(working_west, 0.0) == working_west.turned_by(180)
 }

@@ -47,8 +47,9 @@ pub fn Schedule.passes(self, course: Course) -> List<Pass> {
 
   // In each hour, only a track whose strip the raft comes into is worth trying.
   for shift in @shifts {
-    from = @strip_at(@footprint.across(course[shift.hour]))
-    to = @strip_at(@footprint.across(course[shift.hour + 1]))
+    (early, late) = (course[shift.hour], course[shift.hour + 1])
+    if @footprint.stays_off_an_end(early, late) { continue }
+    (from, to) = (@strip_at(@footprint.across(early)), @strip_at(@footprint.across(late)))
     for track in max(next, max(shift.first, min(from, to)))..=min(shift.last, max(from, to)) {
       if @pass_on(track, course) is some(hours) { found.push(Pass { track, hours }) }
       next = track + 1

@@ -93,3 +93,9 @@ pub fn Footprint.across(self, point: Point) -> F64 { (point - @center).cross(@fo
 pub fn Footprint.covers(self, point: Point) -> Bool {
   @ahead(point).abs() <= @half_length and @across(point).abs() <= @half_width
 }
+
+// Whether the straight line between two points is all beyond one end of the box.
+pub fn Footprint.stays_off_an_end(self, from: Point, to: Point) -> Bool {
+  (first, last) = (@ahead(from), @ahead(to))
+  min(first, last) > @half_length or max(first, last) < -@half_length
+}

@@ -5,7 +5,7 @@ import ./samples { flat_calm, still }
 test "growing a box trades detection for the share that's passed, and success peaks in between" {
   spots = drift.wakes(flat_calm, 10).map(wake => Spot { course: still(wake.at(10.0)) })
   sortie = Sortie.plan(:helicopter, SearchBox(vec2(0.0, 0.0), 8.0, 8.0, 0))
-  sizes = curve(sortie, flat_calm, spots)
+  sizes = curve(sortie, flat_calm, Estimator(spots))
   for i in 1..sizes.size { expect sizes[i].passed >= sizes[i - 1].passed }
   expect sizes[0].seen > 9500 and sizes[sizes.size - 1].seen < 1500
 
@@ -17,7 +17,7 @@ test "growing a box trades detection for the share that's passed, and success pe
 
 test "the curve stops at the last size whose tracks are close enough" {
   widest = Sortie.plan(:lifeboat, SearchBox(vec2(6.0, 0.0), 30.0, 20.0, 0))
-  sizes = curve(widest, flat_calm, [Spot { course: still(vec2(6.0, 0.0)) }])
+  sizes = curve(widest, flat_calm, Estimator([Spot { course: still(vec2(6.0, 0.0)) }]))
 
   // Of the areas that are tried, 23 are under its 600 square miles.
   expect sizes.size == 24 and sizes[23].box == widest.box
