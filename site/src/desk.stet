@@ -49,13 +49,27 @@ pub live is_over = @current.stage != :planning
 live searches_made = @current.searches_made()
 pub live log = exercise.log(@scenario, @searches_made, @wakes)
 
+// The latest time that the chart has reached, from which it may be looking back.
+pub live latest_hours = F64(@hour) + playback.minutes_on / 60.0
+
 // The cloud as it's drawn, which may be at an earlier hour, before some of the searches.
-pub live shows_present = playback.hours is none
-pub live shown_hours = playback.hours else F64(@hour)
+pub live shown_hours = playback.hours else @latest_hours
+pub live shown_minutes_out = (@shown_hours - F64(@hour)) * 60.0
+pub live shows_plan = @shown_minutes_out >= 0.0
 pub live shown_searches = min(@empty_searches.size, exercise.searches_due(@scenario, @shown_hours))
 pub live shown_dots = exercise.dots_at(@clouds[@shown_searches], @wakes, @shown_hours)
 
-pub fn replay(from_hours: F64) { playback.play(from_hours, F64(@hour)) }
+// A look ahead outlasts any change to the boxes, but not one of search or exercise, from any tab.
+task stop_looking_ahead {
+  restart on @scenario, @empty_searches, @is_over
+
+  playback.move_on_to(0.0)
+}
+
+pub fn replay(from_hours: F64) {
+  playback.move_on_to(0.0)
+  playback.play(from_hours, @latest_hours)
+}
 
 pub fn select(craft: Craft?) {
   @selected = craft
@@ -126,11 +140,12 @@ pub fn set_scenario(changed: Scenario) {
 }
 
 pub fn mark_empty() {
-  searched_at = F64(@hour)
+  // The cloud drifts on from where it has got to.
+  reached = @latest_hours
   var next = @current
   next.mark_empty()
   keep(next)
-  replay(searched_at)
+  replay(reached)
 }
 
 pub fn mark_found(finder: Craft) { keep(Exercise { ..@kept, stage: :found(finder) }) }

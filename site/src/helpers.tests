@@ -88,6 +88,11 @@ pub fn has_corner_at(tab: BrowserTab, east: F64, north: F64) -> Bool {
   (points_in(tab, ".box.helicopter .outline", "d")[0] - vec2(east, north)).length() < 0.15
 }
 
+// Whether something that's placed by a transform is drawn at this point of the sea.
+pub fn is_drawn_at(tab: BrowserTab, selector: Str, east: F64, north: F64) -> Bool {
+  (points_in(tab, selector, "transform")[0] - pixel_of(tab, east, north)).length() < 1.0
+}
+
 // Whether the whole of an unsearched cloud is drawn, with its middle here.
 pub fn has_cloud_at(tab: BrowserTab, east: F64, north: F64) -> Bool {
   dots = points_in(tab, ".dots", "d")

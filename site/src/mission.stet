@@ -20,6 +20,7 @@ pub action launch() {
   launched = desk.current
   if not launched.can_search() { return }
   desk.select(none)
+  playback.move_on_to(0.0)
   sighting = truth.sighting(launched, @real_wake.course_from(desk.hour))
   last_home = plan.sorties(launched.plan).map(sortie => sortie.route.minutes()).max() else 0
   await run_clock_to(sighting?.minutes_out else F64(last_home))

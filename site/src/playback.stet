@@ -1,7 +1,12 @@
-// Lets the chart show an earlier hour than the one that's being planned for.
+// Lets the chart show another time than the hour that's being planned for.
 
-// This is none while the chart shows the present.
+// This is none unless the chart is looking back.
 pub var hours: F64? = none
+
+// How far the chart has moved on from the search's hour.
+pub var minutes_on = 0.0
+
+pub fn move_on_to(minutes: F64) { @minutes_on = minutes }
 
 pub fn is_motion_reduced() -> Bool { Window.matches_media("(prefers-reduced-motion: reduce)") }
 
@@ -9,7 +14,7 @@ pub fn is_motion_reduced() -> Bool { Window.matches_media("(prefers-reduced-moti
 pub action play(from: F64, present: F64) {
   restart if running
 
-  if not is_motion_reduced() {
+  if from < present and not is_motion_reduced() {
     @hours = from
     await sleep(900ms)
     start = await Window.next_frame()

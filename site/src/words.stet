@@ -36,3 +36,11 @@ pub fn wind_shift(degrees_an_hour: Int) -> Text {
 }
 
 expect [3, -2].map(wind_shift) == ["veers 3°/h", "backs 2°/h"]
+
+// A time since the last position, to the minute that it's in.
+pub fn hour(hours: F64) -> Text {
+  minutes = (hours * 60.0).to_int_clamped()
+  if minutes % 60 == 0 { "{minutes / 60}" } else { "{minutes / 60}:{(minutes % 60).zero_pad(2)}" }
+}
+
+expect [15.0, 15.25, 12.099].map(hour) == ["15", "15:15", "12:05"]

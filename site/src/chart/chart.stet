@@ -46,14 +46,16 @@ pub view Chart() {
       <g transform={camera.transform}>
         <cloud_layer.Dots/>
         <box_layer.Searched/>
-        if desk.shows_present { <box_layer.Boxes/> }
+        if desk.shows_plan { <box_layer.Boxes/> }
       </g>
       <backdrop.Bases/>
       <cloud_layer.LastPosition/>
-      if handles.are_shown { <Handles/> }
-      if desk.shows_present and mission.minutes is some(minutes) {
+      if desk.shows_plan and mission.minutes is some(minutes) {
         <mission_layer.UnderWay minutes={minutes}/>
+      } else if desk.shown_minutes_out > 0.0 {
+        <mission_layer.UnderWay minutes={desk.shown_minutes_out}/>
       }
+      if handles.are_shown { <Handles/> }
       if desk.is_over { <mission_layer.RealRaft/> }
     </svg>
     <Hint/>

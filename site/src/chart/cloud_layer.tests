@@ -40,7 +40,7 @@ fn shows(tab: BrowserTab, selector: Str, chance: F64) -> Bool {
 
 test "each dot is as faint as all the searches up to the hour that's shown have made it" {
   set_time_limit(120s)
-  (hour, made) = each((36, 4), (24, 3), (23, 2))
+  (hour, made) = each((42, 4), (36, 4), (24, 3), (23, 2))
   tab = open_at_fifth_search()
   tab.type("Hour shown", "{hour}")
   expect tab.count(css(".searched")) == 4 * made

@@ -1,3 +1,8 @@
+/* A craft is filled in, so that it isn't taken for the badge on its box. */
+.under-way { pointer-events: none }
+.under-way :global(.craft-badge) { color: var(--background) }
+.under-way :global(.craft-badge > circle) { fill: var(--craft); stroke: var(--background) }
+
 .trail { fill: none; stroke: var(--craft); stroke-width: 2.5; stroke-linejoin: round; opacity: 0.85 }
 
 .wake { fill: none; stroke: white; stroke-width: 1.5; stroke-dasharray: 6 4 }

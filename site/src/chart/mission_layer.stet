@@ -1,4 +1,5 @@
-// The craft while they're searching, and the real raft once the exercise is over.
+// The craft where they are or would be in their search, and the real raft once the exercise is
+// over.
 import ../desk
 import ../mission
 import ../rules/plan

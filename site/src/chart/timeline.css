@@ -15,9 +15,12 @@
 
 .timeline :global(button) { grid-row: span 2 }
 
-p { display: flex; justify-content: space-between; margin: 0; font-size: 13px }
+p { display: flex; justify-content: space-between; margin: 0; font-size: 13px; font-variant-numeric: tabular-nums }
 span { color: var(--chart-ink) }
-input { width: 100%; height: 20px; min-height: 0; margin: 0 }
+input { position: relative; display: block; width: 100%; height: 20px; min-height: 0; margin: 0 }
+
+.slider { position: relative }
+.search-hour { position: absolute; top: 4px; bottom: 4px; width: 2px; translate: -1px; background: var(--chart-ink) }
 
 @container (max-width: 600px) {
   .timeline { bottom: 6px; left: 6px; gap: 0; width: calc(100% - 178px); padding: 5px 6px 5px 0 }

@@ -1,5 +1,9 @@
-import test_tabs { css, open_tab, wait }
-import ../helpers { has_cloud_at, open_with_helicopter }
+import test_tabs { BrowserTab, css, open_tab, wait }
+import ../helpers {
+  chart, drag, enter, has_cloud_at, has_corner_at, is_drawn_at, open_chart, open_plan,
+  open_with_helicopter, points_in,
+}
+import ../rules/samples { alone, with_the_drift }
 
 with test_tabs
 
@@ -23,7 +27,7 @@ test "looking back shows a search's effect only from its own hour" {
   expect tab.count(css(".dots")) == 1 and tab.count(css(".searched")) == 0
 }
 
-test "boxes are never drawn over another hour's cloud" {
+test "boxes are never drawn over an earlier hour's cloud" {
   tab = open_with_helicopter()
   tab.type("Hour shown", "3")
   expect tab.count(css(".box")) == 0 and tab.texts(css("#chance")) == ["9.7%"]
@@ -31,10 +35,100 @@ test "boxes are never drawn over another hour's cloud" {
   expect tab.count(css(".box")) == 2 and tab.texts(readout)[0] == "Hour 12"
 }
 
-test "looking back leaves a craft's figures as they are for the search" {
+test "looking back or ahead leaves a craft's figures as they are for the search" {
   tab = open_with_helicopter()
   figures = css(".alone, .product dd, .peak, #covered")
   planned = tab.texts(figures)
-  tab.type("Hour shown", "3")
+  tab.type("Hour shown", each("3", "16.5"))
   expect planned.size == 6 and tab.texts(figures) == planned
+}
+
+test "looking ahead shows the cloud and the craft then, and lasts through an edit and its undo" {
+  tab = open_plan(alone(:cutter, with_the_drift))
+  saved = tab.stored(:local, "exercise")
+  expect has_cloud_at(tab, 8.3, 3.5) and tab.count(css(".under-way")) == 0
+  tab.type("Hour shown", "15")
+  expect tab.texts(readout) == ["Hour 15", "Looking ahead"] and has_cloud_at(tab, 11.4, 1.6)
+  expect is_drawn_at(tab, ".under-way > g", 2.7, -6.1) and tab.count(css(".raft")) == 0
+  expect tab.texts(css("#chance")) == ["20.4%"]
+  expect tab.stored(:local, "exercise") == saved and tab.is_disabled("Undo")
+
+  tab.click("Cutter")
+  enter(tab, "Heading (°)", "230")
+  expect tab.texts(readout)[0] == "Hour 15" and tab.texts(css("#chance")) == ["18.2%"]
+  tab.click("Undo")
+  expect tab.texts(readout)[0] == "Hour 15" and tab.value("Heading (°)") == "50"
+  tab.reload()
+  expect tab.texts(readout) == ["Hour 12", "Search 1 of 5"]
+}
+
+// The second search, with the helicopter sent, at a quarter past hour 20.
+fn open_looking_ahead() -> BrowserTab {
+  tab = open_with_helicopter()
+  tab.click("Mark as empty")
+  tab.click("Send the helicopter")
+  tab.type("Hour shown", "20.25")
+  tab
+}
+
+test "the time stays put however the boxes are changed, here or in another tab" {
+  tab = open_looking_ahead()
+  corner = points_in(tab, ".outline", "d")[0]
+  drag(tab, (corner.x + 2.0, corner.y - 2.0), (corner.x + 7.0, corner.y - 2.0))
+  expect has_corner_at(tab, corner.x + 5.0, corner.y)
+  for key in ["up", "2", "delete", "ctrl+z", "ctrl+shift+z", "escape"] { tab.press_in(chart, key) }
+  drag(tab, (-20.0, 0.0), (-20.0, 0.0))
+  tab.click("Helicopter")
+  tab.click("Suggest a box")
+  open_chart().click("Send the cutter")
+  expect tab.count(css(".under-way")) == 2 and tab.texts(readout) == ["Hour 20:15", "Looking ahead"]
+}
+
+type Change = marked | undone | marked_elsewhere | started_over | other_exercise | played
+
+test "a look ahead ends with its search or its exercise, or when the drift is played" {
+  set_time_limit(120s)
+  tab = open_looking_ahead()
+  change = each(Change.all)
+  match change {
+    :marked => tab.click("Mark as empty")
+    :undone => for _ in 0..2 { tab.press_in(chart, "ctrl+z") }
+    :marked_elsewhere => open_chart().click("Mark as empty")
+    :started_over | :other_exercise => {
+      tab.click("Scenario")
+      tab.click(if change == :started_over { "Start over" } else { "Lee shore" })
+    }
+    :played => tab.click("Play the drift")
+  }
+
+  expect tab.texts(readout) == match change {
+    :marked | :marked_elsewhere => ["Hour 24", "Search 3 of 5"]
+    :played => ["Hour 18", "Search 2 of 5"]
+    else => ["Hour 12", "Search 1 of 5"]
+  }
+}
+
+test "changing the weather ends a look ahead" {
+  tab = open_chart()
+  tab.type("Hour shown", "15")
+  tab.click("Scenario")
+  expect tab.is_visible("Looking ahead")
+  tab.type("Wind speed", "33")
+  expect tab.texts(readout) == ["Hour 12", "Search 1 of 5"]
+}
+
+test "the fifth search looks ahead to hour 42, and the debrief no further than its end" {
+  tab = open_chart()
+  for _ in 0..4 {
+    tab.click("Send the plane")
+    tab.click("Mark as empty")
+  }
+
+  tab.click("Send the plane")
+  tab.press_in("Hour shown", "end")
+  expect tab.texts(readout) == ["Hour 42", "Looking ahead"]
+  tab.press_in("Hour shown", "left")
+  expect tab.texts(readout) == ["Hour 41:45", "Looking ahead"]
+  tab.click("Mark as empty")
+  expect tab.texts(readout) == ["Hour 42", "Debrief"] and tab.attribute("Hour shown", "max") == "42"
 }
