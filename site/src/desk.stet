@@ -10,6 +10,7 @@ import ./rules/plan
 import ./rules/presets { presets }
 import ./rules/scenario { Scenario }
 import ./rules/search_box { SearchBox }
+import ./rules/truth
 
 const first_exercise = Exercise { scenario: presets[0].scenario }
 
@@ -49,8 +50,17 @@ pub live is_over = @current.stage != :planning
 live searches_made = @current.searches_made()
 pub live log = exercise.log(@scenario, @searches_made, @wakes)
 
+pub live real_wake = truth.real_wake(@scenario, @empty_searches, @wakes)
+
+pub live minutes_to_find = if @is_over {
+  truth.minutes_to_find(@current, @real_wake.course_from(@hour))
+} else {
+  none
+}
+
 // The latest time that the chart has reached, from which it may be looking back.
-pub live latest_hours = F64(@hour) + playback.minutes_on / 60.0
+live minutes_on = if @is_over { @minutes_to_find else 0.0 } else { playback.minutes_on }
+pub live latest_hours = F64(@hour) + @minutes_on / 60.0
 
 // The cloud as it's drawn, which may be at an earlier hour, before some of the searches.
 pub live shown_hours = playback.hours else @latest_hours

@@ -1,7 +1,7 @@
 import test_tabs { css }
 import ./helpers {
-  begin_drag, drag, has_cloud_at, has_corner_at, open_chart, open_saved, open_with_helicopter,
-  point_at, points_in,
+  begin_drag, drag, has_cloud_at, has_corner_at, is_drawn_at, open_chart, open_saved,
+  open_with_helicopter, point_at, points_in,
 }
 
 with test_tabs
@@ -92,6 +92,21 @@ test "a saved find stands, though its box is now refused" {
   tab = open_saved(old_save("[]", saved_wide_plan, `{"found":"lifeboat"}`))
   expect tab.is_visible("The lifeboat found the raft") and tab.count(css(".box.refused")) == 1
   expect tab.texts(css(".debrief b")) == ["0.0%"]
+}
+
+test "a saved find that passes wouldn't give stands at its search's hour, with no time" {
+  // The raft is in this box as the helicopter leaves, and has drifted out before it's reached.
+  outrun = `["helicopter",{"east":12,"north":-2,"length":4,"width":4,"heading":0}]`
+
+  // The plane would see the raft, but the find isn't its own.
+  plane = `["plane",{"east":14,"north":-4,"length":8,"width":20,"heading":0}]`
+  tab = open_saved(
+    old_save("[]", each("[{outrun}]", "[{outrun},{plane}]"), `{"found":"helicopter"}`)
+  )
+  expect tab.is_visible("The helicopter found the raft")
+    and tab.count(css(".sighted, .under-way")) == 0
+  expect tab.texts(css(".timeline p > *")) == ["Hour 12", "Debrief"] and has_cloud_at(tab, 8.3, 3.5)
+  expect is_drawn_at(tab, ".raft", 13.3, -3.7)
 }
 
 const saved_two_searches = `[[["cutter",{"east":8,"north":0,"length":16,"width":11,"heading":50}],`

@@ -93,9 +93,16 @@ pub fn is_drawn_at(tab: BrowserTab, selector: Str, east: F64, north: F64) -> Boo
   (points_in(tab, selector, "transform")[0] - pixel_of(tab, east, north)).length() < 1.0
 }
 
-// Whether the whole of an unsearched cloud is drawn, with its middle here.
+// Every dot, whichever path it's in.
+pub fn drawn_dots(tab: BrowserTab) -> List<Point> {
+  List
+    .filled_by(tab.count(css(".dots")), i => points_in(tab, ".dots:nth-child({i + 1})", "d"))
+    .flat_map(dots => dots)
+}
+
+// Whether the whole of the cloud is drawn, with its middle here.
 pub fn has_cloud_at(tab: BrowserTab, east: F64, north: F64) -> Bool {
-  dots = points_in(tab, ".dots", "d")
+  dots = drawn_dots(tab)
   dots.size == 2000
     and (dots.sum(dot => dot.x) / 2000.0).is_near(east, 0.3)
     and (dots.sum(dot => dot.y) / 2000.0).is_near(north, 0.3)

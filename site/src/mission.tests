@@ -1,7 +1,11 @@
+import json
 import test_tabs { BrowserTab, css, wait }
 import ./helpers {
   begin_drag, drag, enter, has_corner_at, open_chart, open_with_helicopter, pixel_of, points_in,
+  is_drawn_at, has_cloud_at, open_saved, drawn_dots,
 }
+import ./rules/exercise { Exercise }
+import ./rules/samples { four_craft, trawler }
 
 with test_tabs
 
@@ -32,14 +36,19 @@ test "a plan can't be changed while it's under way, but it can be skipped to its
   expect tab.is_visible("Search 2 of 5")
 }
 
-test "a box over the raft finds it, and the debrief shows where it was" {
-  // The first exercise's raft is at 13.3 east and 3.7 south.
+test "a box over the raft finds it, and the debrief shows the moment of the sighting" {
+  // The first exercise's raft is at 13.3 east and 3.7 south as the craft leave. The plain model
+  // has the helicopter pass it at minute 111.3, on a track at 15.75 east.
   tab = open_with_helicopter()
   drag(tab, (4.3, 6.4), (12.0, -2.0))
   chance = tab.texts(css("#chance"))
   tab.double_click("Launch search")
   expect tab.is_visible("The helicopter found the raft") and tab.texts(css(".debrief b")) == chance
-  expect (points_in(tab, ".raft", "transform")[0] - pixel_of(tab, 13.3, -3.7)).length() < 1.0
+  expect is_drawn_at(tab, ".raft", 15.55, -5.17)
+    and is_drawn_at(tab, ".under-way > g", 15.75, -5.17)
+  expect tab.is_visible("It was sighted 1 h 51 after the launch.")
+  expect tab.texts(css(".timeline p > *")) == ["Hour 13:51", "Debrief"]
+    and has_cloud_at(tab, 10.2, 2.3)
   expect tab.count(css("tbody tr")) == 1 and tab.count(css(".corner")) == 0
 }
 
@@ -97,7 +106,8 @@ test "a craft that misses the raft does so again after an undo, but has new luck
   send_plane_thinly(tab, (20.3, -8.5))
   tab.click("Launch search")
   expect tab.is_visible("The plane found the raft")
-  expect (points_in(tab, ".raft", "transform")[0] - pixel_of(tab, 20.3, -8.5)).length() < 1.0
+  tab.type("Hour shown", "18")
+  expect is_drawn_at(tab, ".raft", 20.3, -8.5)
 }
 
 // Lays the helicopter's box here, so small that it would miss a raft only one time in 25.
@@ -164,4 +174,87 @@ test "a result is dropped if another tab has changed the plan meanwhile" {
   open_chart().click("Send the plane")
   wait(8s)
   expect tab.is_visible("Search 1 of 5") and tab.is_enabled("Launch search")
+}
+
+fn hours_shown(tab: BrowserTab) -> F64 {
+  tab.value("Hour shown").to_float() else panic("the slider has no value")
+}
+
+test "the cloud drifts as the craft move" {
+  tab = launch_with_animation()
+  wait(3s)
+  clock = tab.texts(css(".actions .primary"))[0].replace("Out for 1 h ", "")
+  expect tab.texts(css(".timeline p > *")) == ["Hour 13:{clock}", "Search 1 of 5"]
+
+  // Its middle goes from 8.3 east and 3.5 north, at a knot east and 0.6 south.
+  hours = 1.0 + (clock.to_float() else panic("no clock")) / 60.0
+  expect hours > 1.5 and has_cloud_at(tab, 8.3 + hours, 3.5 - 0.6 * hours)
+}
+
+// The trawler's cloud only ever drifts east. This is in whole hundredths, so that its sum is exact.
+fn cloud_east(tab: BrowserTab) -> F64 { drawn_dots(tab).sum(dot => (dot.x * 100.0).round()) }
+
+test "an empty search drifts on to the next without going back, even if it's skipped" {
+  set_time_limit(120s)
+  tab = launch_with_animation()
+  wait(3s)
+
+  var reached = cloud_east(tab)
+  if each(true, false) { tab.click("Skip to the result") }
+  for _ in 0..20 {
+    wait(250ms)
+    now = cloud_east(tab)
+    expect now >= reached
+    reached = now
+  }
+
+  expect tab.texts(css(".timeline p > *")) == ["Hour 18", "Search 2 of 5"]
+}
+
+test "the timeline can't look ahead of a launch" {
+  tab = launch_with_animation()
+  tab.type("Hour shown", "17")
+  expect hours_shown(tab) < 13.0 and tab.is_visible("Search 1 of 5")
+}
+
+// What the debrief says, and where the chart has the cloud, the raft and the craft.
+fn debrief_of(tab: BrowserTab) -> (List<Text>, List<Text?>) {
+  parts = [
+    (".dots", "d"),
+    (".raft", "transform"),
+    (".under-way.helicopter > g", "transform"),
+    (".under-way.plane > g", "transform"),
+    (".under-way.cutter > g", "transform"),
+    (".under-way.lifeboat > g", "transform"),
+  ]
+  (
+    tab.texts(css(".debrief, .timeline p")),
+    parts.map(((part, name)) => tab.attribute(css(part), name)),
+  )
+}
+
+type Way = watched | skipped | looking_ahead
+
+test "a find is the same however the launch is seen, and after a reload" {
+  set_time_limit(120s)
+  lucky = json.encode(Exercise { scenario: trawler.next_case(), plan: four_craft() })
+  first = open_saved(lucky)
+  first.click("Launch search")
+  found = debrief_of(first)
+  expect first.count(css(".sighted")) == 1
+  first.reload()
+  expect debrief_of(first) == found
+  first.close()
+
+  tab = open_saved(lucky)
+  way = each(Way.all)
+  if way == :looking_ahead { tab.type("Hour shown", "17") }
+  tab.set_reduced_motion(false)
+  tab.set_frame_rate(2)
+  tab.click("Launch search")
+  wait(1s)
+  expect hours_shown(tab) < 13.0 and tab.count(css(".raft")) == 0
+  if way == :skipped { tab.click("Skip to the result") }
+  wait(if way == :skipped { 1s } else { 9s })
+  expect debrief_of(tab) == found
 }

@@ -3,7 +3,7 @@
 // This is none unless the chart is looking back.
 pub var hours: F64? = none
 
-// How far the chart has moved on from the search's hour.
+// How far the chart has moved on from the search's hour, by looking ahead or during a launch.
 pub var minutes_on = 0.0
 
 pub fn move_on_to(minutes: F64) { @minutes_on = minutes }

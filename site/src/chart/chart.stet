@@ -5,7 +5,6 @@ import extra/gestures
 import ../desk
 import ../icon_button { IconButton }
 import ../keys
-import ../mission
 import ./backdrop
 import ./box_layer
 import ./camera
@@ -50,11 +49,7 @@ pub view Chart() {
       </g>
       <backdrop.Bases/>
       <cloud_layer.LastPosition/>
-      if desk.shows_plan and mission.minutes is some(minutes) {
-        <mission_layer.UnderWay minutes={minutes}/>
-      } else if desk.shown_minutes_out > 0.0 {
-        <mission_layer.UnderWay minutes={desk.shown_minutes_out}/>
-      }
+      if desk.shown_minutes_out > 0.0 { <mission_layer.UnderWay minutes={desk.shown_minutes_out}/> }
       if handles.are_shown { <Handles/> }
       if desk.is_over { <mission_layer.RealRaft/> }
     </svg>

@@ -13,6 +13,11 @@ pub view Debrief() {
         "The search is called off"
       }
     </h2>
+    if desk.minutes_to_find is some(minutes) {
+      <p class="sighted">
+        "It was sighted {words.duration(minutes.to_int_clamped())} after the launch."
+      </p>
+    }
     <p>
       "In {desk.log.size.with_noun("search", "searches")}, you gave the crew a "
       <b>{words.percent(@chance)}</b>

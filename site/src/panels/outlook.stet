@@ -1,6 +1,7 @@
 // The whole plan's chance, and the buttons that carry it out.
 import ../desk
 import ../mission
+import ../playback
 import ../words
 
 pub view Outlook() {
@@ -40,8 +41,8 @@ view Actions() {
       disabled={desk.sweeps.is_empty() or mission.is_under_way}
       on.click={mission.launch()}
     >
-      if mission.minutes is some(minutes) {
-        "Out for {words.duration(minutes.to_int_clamped())}"
+      if mission.is_under_way {
+        "Out for {words.duration(playback.minutes_on.to_int_clamped())}"
       } else {
         "Launch search"
       }

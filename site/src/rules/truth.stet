@@ -45,6 +45,14 @@ pub fn sighting(exercise: Exercise, raft: Course) -> Sighting? uses nothing {
     .min_by(seen => seen.minutes_out)
 }
 
+// How long after the launch the raft was found. A find that was saved under older rules has no
+// time, unless these rules give it to the same craft.
+pub fn minutes_to_find(exercise: Exercise, raft: Course) -> F64? {
+  :found(finder) = exercise.stage else return none
+  seen = try sighting(exercise, raft)
+  if seen.craft == finder { seen.minutes_out } else { none }
+}
+
 // One draw settles all of a craft's passes. It sees the raft at the first pass that brings its
 // chance so far above that draw, which comes to the same as a draw for each.
 fn sighting_by(sortie: Sortie, exercise: Exercise, raft: Course) -> Sighting? {
