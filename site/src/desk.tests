@@ -29,6 +29,9 @@ test "a reload brings back the searches, the plan and exactly the same cloud" {
   tab = open_with_helicopter()
   tab.click("Mark as empty")
   tab.click("Send the plane")
+
+  // A selected craft colors some dots, and a reload selects none.
+  tab.click("Plane")
   before = (tab.texts(css("#chance")), tab.attribute(css(".dots.band-1"), "d"))
   tab.reload()
   expect (tab.texts(css("#chance")), tab.attribute(css(".dots.band-1"), "d")) == before

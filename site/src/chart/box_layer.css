@@ -10,6 +10,8 @@
 
 .refused .outline { fill: #ff5c5c; fill-opacity: 0.2; stroke-dasharray: 6 5 }
 
+.start { fill: var(--craft); stroke: var(--sea); stroke-width: 2; paint-order: stroke; pointer-events: none }
+
 .searched {
   vector-effect: non-scaling-stroke;
   fill: none;

@@ -2,8 +2,10 @@
 import ../desk
 import ../rules/craft { Craft }
 import ../rules/plan
+import ../rules/sea
 import ../rules/search_box { SearchBox }
 import ../rules/sortie { Sortie }
+import ./camera
 import ./paths
 
 pub view Boxes() {
@@ -39,4 +41,16 @@ view Tracks(sortie: Sortie) {
 
   <path class="transit" d={paths.line([ends[0], sortie.craft.base(), ends[ends.size - 1]])}/>
   <path class="tracks" d={paths.line(ends)}/>
+}
+
+// Where each route's first track starts, with an arrow the way that it runs. These keep their size
+// at any zoom.
+pub view Starts() {
+  for sortie in plan.sorties(desk.current.plan) key sortie.craft {
+    (from, to) = (sortie.route.pattern()[0].point(), sortie.route.pattern()[1].point())
+    <g class="start {sortie.craft.name}" transform={paths.translate(camera.to_screen(from))}>
+      <path d="M-1.5 0V-15H-6L0-26L6-15H1.5V0Z" transform="rotate({sea.bearing_of(to - from)})"/>
+      <circle r="4"/>
+    </g>
+  }
 }

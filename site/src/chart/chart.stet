@@ -49,6 +49,7 @@ pub view Chart() {
       </g>
       <backdrop.Bases/>
       <cloud_layer.LastPosition/>
+      if desk.shows_plan { <box_layer.Starts/> }
       if desk.shown_minutes_out > 0.0 { <mission_layer.UnderWay minutes={desk.shown_minutes_out}/> }
       if handles.are_shown { <Handles/> }
       if desk.is_over { <mission_layer.RealRaft/> }

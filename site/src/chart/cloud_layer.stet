@@ -1,8 +1,8 @@
 // The cloud, and the last position that it drifted from.
 import ../desk
-import ../rules/cloud { Dot }
+import ../rules/cloud { Dot, Spot, Sweep }
 import ../rules/density { Density }
-import ../rules/sea { Point }
+import ../rules/plan
 import ./camera
 import ./paths
 
@@ -19,24 +19,49 @@ pub view Shading() {
 
 const band_count = 5
 
-// The dots' positions, sorted into bands by how their weight compares with the heaviest.
-fn bands(dots: [Dot]) -> Map<Int, List<Point>> {
-  var found = Map<Int, List<Point>>()
-  heaviest = dots.map(dot => dot.weight).max() else return found
-  for dot in dots {
-    band = Int((dot.weight * band_count + heaviest - 1) / heaviest)
-    found.get_or_insert(band, []).push(dot.position)
+// One dot's path data, and its band, by how its weight compares with the heaviest.
+data Mark { path: Text, band: Int }
+
+fn marks(dots: [Dot]) -> List<Mark> {
+  heaviest = dots.map(dot => dot.weight).max() else return []
+  dots.map(dot => Mark {
+    path: paths.dot(dot.position),
+    band: Int((dot.weight * band_count + heaviest - 1) / heaviest),
+  })
+}
+
+// One path for each band's dots that the sweep passes, and one for the rest.
+fn joined(all: [Mark], spots: [Spot], sweep: Sweep?) -> List<(Int, Bool, Text)> {
+  var found = Map<(Int, Bool), Text>()
+  for i, mark in all {
+    is_passed = sweep is some(swept) and swept.passes(spots[i].course) > 0
+    found.get_or_insert((mark.band, is_passed), "").add(mark.path)
   }
 
-  found
+  found.map(((band, is_passed), path) => (band, is_passed, path))
+}
+
+fn selected_sweep() -> Sweep? {
+  craft = try desk.selected
+  plan.sweep(try plan.sortie_for(craft, try desk.current.plan.get(craft)), desk.scenario)
 }
 
 pub view Dots() {
-  live drawn = bands(desk.shown_dots).map((band, points) => (band, paths.dots(points)))
+  live all = marks(desk.shown_dots)
+  live sweep = if desk.shows_plan { selected_sweep() } else { none }
+  live drawn = joined(@all, desk.spots, @sweep)
 
-  <g stroke-width={(camera.place.scale / 7.0).clamp(1.8, 3.2) / camera.place.scale}>
-    for (band, dots) in @drawn key band {
-      <path class="dots band-{band}" d={dots} stroke-opacity={F64(band) / F64(band_count)}/>
+  <g
+    class={desk.selected?.name}
+    stroke-width={(camera.place.scale / 7.0).clamp(1.8, 3.2) / camera.place.scale}
+  >
+    for (band, is_passed, dots) in @drawn key (band, is_passed) {
+      <path
+        class="dots band-{band}"
+        class.is-passed={is_passed}
+        d={dots}
+        stroke-opacity={F64(band) / F64(band_count)}
+      />
     }
   </g>
 }

@@ -2,13 +2,15 @@
 import json
 import test_tabs { BrowserTab, css }
 import vectors { vec2 }
-import ../helpers { open_saved, percent_in, points_in }
+import ../helpers { enter, open_plan, open_saved, percent_in, points_in }
 import ../rules/craft { Craft }
 import ../rules/exercise { Exercise }
-import ../rules/plain_model { chance_of_missing }
+import ../rules/plain_model { chance_of_missing, minutes_of_passes }
 import ../rules/plan { Plan }
 import ../rules/presets { presets }
+import ../rules/samples { four_craft, with_the_drift }
 import ../rules/search_box { SearchBox }
+import ../rules/sortie { Sortie }
 
 with test_tabs
 
@@ -68,4 +70,24 @@ test "the fifth search's chance and the log allow for every search before them" 
   }
 
   expect shows(tab, ".debrief b", 1.0 - missed[5])
+}
+
+test "the dots that the selected craft passes take its color, wherever they have drifted to" {
+  tab = open_plan(four_craft())
+  expect tab.count(css(".is-passed")) == 0
+  tab.click("Cutter")
+  sortie = Sortie.plan(:cutter, with_the_drift)
+  wanted = exercise.wakes_for(trawler)
+    .filter(wake => not minutes_of_passes(sortie, wake.hourly[12..]).is_empty())
+  for hour in [12, 15] {
+    tab.type("Hour shown", "{hour}")
+    dots = points_in(tab, ".cutter > .dots.is-passed", "d")
+    expect dots.size == 804 and points_in(tab, ".dots:not(.is-passed)", "d").size == 2000 - 804
+    for i, wake in wanted { expect (dots[i] - wake.hourly[hour]).length() < 0.0071 }
+  }
+
+  enter(tab, "Heading (°)", "230")
+  expect points_in(tab, ".dots.is-passed", "d").size == 895
+  tab.type("Hour shown", "11")
+  expect tab.count(css(".is-passed")) == 0
 }

@@ -9,8 +9,8 @@ pub fn line(points: [Point]) -> Text {
 
 pub fn polygon(points: [Point]) -> Text { "{line(points)}Z" }
 
-// Strokes of no length, which round caps turn into dots. One such path is far quicker to draw than
-// a circle for each point.
-pub fn dots(points: [Point]) -> Text { points.map(point => "M{pair(point)}h0").join("") }
+// A stroke of no length, which round caps turn into a dot. One path of these is far quicker to draw
+// than a circle for each point.
+pub fn dot(point: Point) -> Text { "M{pair(point)}h0" }
 
 pub fn translate(point: Point) -> Text { "translate({pair(point)})" }
