@@ -12,10 +12,6 @@
 
 .start { fill: var(--craft); stroke: var(--sea); stroke-width: 2; paint-order: stroke; pointer-events: none }
 
-.searched {
-  vector-effect: non-scaling-stroke;
-  fill: none;
-  stroke: var(--chart-ink);
-  stroke-dasharray: 2 3;
-  stroke-opacity: 0.45;
-}
+.searched, .casing { vector-effect: non-scaling-stroke; fill: none; stroke-linejoin: round }
+.searched { stroke: #dbe8f4; stroke-width: 1.5; stroke-dasharray: 6 4 }
+.casing { stroke: var(--sea); stroke-width: 4; stroke-opacity: 0.8 }

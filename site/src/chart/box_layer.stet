@@ -14,11 +14,13 @@ pub view Boxes() {
   }
 }
 
-// The outlines of the searches that found nothing.
+// The outlines of the searches that found nothing, each on a dark line to stand out from the cloud.
 pub view Searched() {
   for i, search in desk.empty_searches[..desk.shown_searches] key i {
     for sortie in plan.sorties(search) key sortie.craft {
-      <path class="searched" d={paths.polygon(sortie.box.corners())}/>
+      outline = paths.polygon(sortie.box.corners())
+      <path class="casing" d={outline}/>
+      <path class="searched" d={outline}/>
     }
   }
 }

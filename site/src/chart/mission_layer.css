@@ -5,6 +5,9 @@
 
 .trail { fill: none; stroke: var(--craft); stroke-width: 2.5; stroke-linejoin: round; opacity: 0.85 }
 
+/* While boxes can still be edited, the dots have to show through. */
+.foreseen { stroke-width: 1; opacity: 0.5 }
+
 .wake { fill: none; stroke: white; stroke-width: 1.5; stroke-dasharray: 6 4 }
 
 .hull { fill: #ff5a1f; stroke: white; stroke-width: 2.5 }

@@ -4,6 +4,7 @@ import ../desk
 import ../rules/plan
 import ./backdrop
 import ./camera
+import ./handles
 import ./paths
 
 pub view UnderWay(minutes: F64) {
@@ -12,7 +13,7 @@ pub view UnderWay(minutes: F64) {
   for sortie in @sorties key sortie.craft {
     trail = sortie.route.traveled(minutes).map(point => camera.to_screen(point))
     <g class="under-way {sortie.craft.name}">
-      <path class="trail" d={paths.line(trail)}/>
+      <path class="trail" class.foreseen={handles.are_shown} d={paths.line(trail)}/>
       <g transform={paths.translate(trail[trail.size - 1])}>
         <backdrop.Badge craft={sortie.craft}/>
       </g>

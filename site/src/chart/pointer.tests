@@ -1,9 +1,12 @@
 import test_tabs { css }
+import vectors { vec2 }
 
 import ../helpers {
   begin_drag, chart, drag, enter, has_corner_at, open_chart, open_with_helicopter, pixel_of,
-  point_at,
+  point_at, open_plan, points_in,
 }
+import ../rules/craft { Craft }
+import ../rules/search_box { SearchBox }
 
 with test_tabs
 
@@ -106,4 +109,33 @@ test "a finger leaves the same boxes as a mouse does, whatever was being typed" 
   }) else panic("two were asked for")
 
   expect by_mouse is not none and by_finger == by_mouse
+}
+
+test "boxes that share a center have badges that can each be seen and dragged" {
+  set_time_limit(120s)
+
+  // A small box's corners and knob are right among the badges.
+  side = each(10.0, 1.0)
+  tab = open_plan(Map.of(Craft.all, craft => (craft, SearchBox(vec2(8.0, 4.0), side, side, 90))))
+  tab.click("Helicopter")
+  badges = Craft.all.map(craft => points_in(tab, ".{craft.name} > .tag", "transform")[0])
+  knob = points_in(tab, ".knob", "transform")[0]
+  for i, badge in badges {
+    expect (badges[..i] + [knob]).all(other => (other - badge).length() >= 24.0)
+  }
+
+  corner = points_in(tab, ".box.plane .outline", "d")[0]
+  scale = points_in(tab, "#sea", "transform")[1].x
+  for i, dragged in Craft.all {
+    tab.point_at(chart, badges[i].x, badges[i].y)
+    tab.pointer_down()
+    tab.point_at(chart, badges[i].x - 10.0 * scale, badges[i].y)
+    tab.pointer_up()
+    for craft in Craft.all {
+      moved = points_in(tab, ".box.{craft.name} .outline", "d")[0] - corner
+      expect (moved - vec2(if craft == dragged { -10.0 } else { 0.0 }, 0.0)).length() < 0.15
+    }
+
+    tab.press("ctrl+z")
+  }
 }

@@ -43,6 +43,11 @@ pub view TradeoffPlot(sortie: Sortie, now: Odds) {
     <line class="now" x1={x_of(now.box.area())} x2={x_of(now.box.area())} y1={top} y2={bottom}/>
     <circle cx={x_of(now.box.area())} cy={y_of(now.success)} r="4"/>
   </svg>
+  <ul class="curves">
+    <li class="for-passed">"Raft passed"</li>
+    <li class="for-seen">"Seen if passed"</li>
+    <li class="for-found">"Success"</li>
+  </ul>
   <p class="peak">
     if @peak.success > now.success {
       "On its own, it peaks at {words.percent(@peak.success)} with {@peak.box.area().to_fixed(0)} nm². "

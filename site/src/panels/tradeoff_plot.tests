@@ -16,6 +16,11 @@ test "each curve passes through its own figure at the box's area" {
   }
 }
 
+test "the curves are named in words" {
+  expect open_with_helicopter().texts(css(".curves li"))
+    == ["Raft passed", "Seen if passed", "Success"]
+}
+
 test "resizing gives the chance that was promised, which is the top of the curve" {
   tab = open_with_helicopter()
   promise = tab.texts(css(".peak"))[0]
