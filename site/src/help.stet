@@ -43,16 +43,25 @@ view Lesson() {
       "left after the trips out and home is spent on as many tracks as will fit."
     </li>
     <li>
-      <b>"Trade area for detection. "</b>
-      "A bigger box is likelier to hold the raft, but its tracks are farther apart. The chance of "
-      "seeing a raft that's there is 1 − e"<sup>"−sweep ÷ spacing"</sup>
-      ". Where boxes overlap, a second craft only helps when the first has missed."
+      <b>"Count the passes. "</b>
+      "The rafts drift on while the craft search. A craft passes a raft when it draws level with it "
+      "on a track, within half a spacing to either side. Each pass has a chance of "
+      "1 − e"<sup>"−sweep ÷ spacing"</sup>
+      " of seeing it, and a second pass only helps when the first has missed. A bigger box passes "
+      "more rafts, but its tracks are farther apart."
+    </li>
+    <li>
+      <b>"Lead the drift. "</b>
+      "Lay a box where the rafts will be when its craft gets there. Slide the timeline ahead to see "
+      "where that is. The dots that the selected craft passes take its color. Its arrow marks the "
+      "first track, and half a turn makes it work across from the other side. Working with the drift "
+      "passes some rafts again and again, and working against it lets some slip between the tracks."
     </li>
     <li>
       <b>"Learn from finding nothing. "</b>
-      "Launch the search to look for the real raft, or just mark it as empty. Each dot in an empty "
-      "box fades to the chance that it was missed, and the cloud drifts on for "
-      "{hours_between_searches} hours. You have {most_searches} searches."
+      "Launch the search to look for the real raft, or just mark it as empty. Each dot that was "
+      "passed fades to the chance that it was missed, and the next search starts "
+      "{hours_between_searches} hours after this one did. You have {most_searches} searches."
     </li>
   </ol>
 }

@@ -46,6 +46,7 @@ test "keys do nothing behind the help" {
   tab = open_chart()
   tab.click("Help")
   expect tab.has_text(role(:dialog), "Read the cloud.")
+    and tab.has_text(role(:dialog), "Lead the drift.")
   tab.press("1")
   tab.click("Close")
   expect tab.count(role(:dialog)) == 0 and tab.count(css(".box")) == 0

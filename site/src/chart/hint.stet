@@ -5,7 +5,8 @@ import ./handles
 fn next_step(craft_sent: Int, searches_made: Int) -> Str? {
   match (craft_sent, searches_made) {
     (0, 0) => "Each dot is a place where the raft might be. Send a craft from the Plan tab."
-    (1, 0) => "Drag the box over the cloud. Its corners resize it, and its knob turns it."
+    (1, 0) =>
+      "Drag the box to where the cloud will be. Its corners resize it, and its knob turns it."
     (0, _) => "Searched dots have faded, and the cloud has drifted on. Plan the next search."
     else => none
   }
