@@ -41,6 +41,14 @@ spec fn in_turn(detection: Detection, passes: Size) -> Detection {
   if passes == 0 { 0 } else { either(in_turn(detection, passes - 1), detection) }
 }
 
+// Another pass never makes a raft less likely to be seen.
+pub proof fn more_passes_see_more(detection: Detection, fewer: Size, more: Size) {
+  require fewer <= more
+  claim repeated(detection, fewer) <= repeated(detection, more)
+
+  if fewer < more { more_passes_see_more(detection, fewer, more - 1) }
+}
+
 // What's left of a point's weight after a search there has missed: Bayes' rule, rounded up.
 pub fn after_miss(weight: Weight, detection: Detection) -> Weight {
   claim 0 <= result * certain - weight * (certain - detection) < certain

@@ -13,7 +13,7 @@ pub data Dot { position: Point, weight: Weight = full_weight }
 // One craft's search, and the chance that it spots a raft each time that it passes it.
 pub data Sweep { schedule: Schedule, detection: Detection }
 
-pub fn Sweep.passes(self, course: Course) -> Size { @schedule.passes(course).size }
+pub fn Sweep.passes(self, course: Course) -> Int { @schedule.passes(course).size }
 
 pub fn Sweep.detection_of(self, course: Course) -> Detection {
   chance.repeated(@detection, @passes(course))
@@ -45,6 +45,9 @@ pub fn detection_of(course: Course, sweeps: [Sweep]) -> Detection {
 
 fn detection_if_passed(course: Course, sweeps: [Sweep]) -> Detection? {
   claim (result is not none) == is_passed(course, sweeps)
+  claim (result else 0) == in_turn(course, sweeps)
+  claim every sweep in sweeps { (result else 0) >= sweep.detection_of(course) }
+  claim (result else 0) <= sweeps.sum(sweep => sweep.detection_of(course))
 
   var combined: Detection? = none
   for sweep in sweeps {

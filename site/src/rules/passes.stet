@@ -13,8 +13,10 @@ pub type Course = [Point; hours_followed + 1]
 // When the craft begins and ends one track. `way` is 1 along the box's heading, and -1 against it.
 data Track { begins: F64, ends: F64, way: F64 }
 
+type Hour = Int where 0 <= it < hours_followed
+
 // The tracks that the craft is on during one hour.
-data Shift { hour: Int, first: Int, last: Int }
+data Shift { hour: Hour, first: Int, last: Int }
 
 // A sortie's timetable, worked out once to test thousands of rafts against.
 pub type Schedule { footprint: Footprint, spacing: F64, tracks: List<Track>, shifts: List<Shift> }
@@ -43,6 +45,15 @@ pub data Pass { track: Int, hours: F64 }
 
 // Every time that the craft passes the raft, in order.
 pub fn Schedule.passes(self, course: Course) -> List<Pass> {
+  // Each is on a track of its own, and is when the craft draws level with a raft in that strip.
+  claim every later in 0..result.size {
+    every earlier in 0..later { result[earlier].track < result[later].track }
+  }
+
+  claim every pass in result {
+    0 <= pass.track < @tracks.size and identical(@pass_on(pass.track, course), some(pass.hours))
+  }
+
   var found = List<Pass>(), next = 0
 
   // In each hour, only a track whose strip the raft comes into is worth trying.

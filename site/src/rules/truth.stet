@@ -40,6 +40,13 @@ pub fn sighting(exercise: Exercise, raft: Course) -> Sighting? uses nothing {
     }
   }
 
+  // No craft saw it sooner.
+  claim every sortie in plan.sorties(exercise.plan) {
+    if result is some(first) and sighting_by(sortie, exercise, raft) is some(other) {
+      not (other.minutes_out < first.minutes_out)
+    }
+  }
+
   plan.sorties(exercise.plan)
     .filter_map(sortie => sighting_by(sortie, exercise, raft))
     .min_by(seen => seen.minutes_out)
@@ -70,7 +77,10 @@ fn sighting_by(sortie: Sortie, exercise: Exercise, raft: Course) -> Sighting? {
   own_luck = luck(exercise.scenario.seed, watch_of(exercise.empty_searches.size, sortie.craft))
   sweep = plan.sweep(sortie, exercise.scenario)
   for earlier, pass in sweep.schedule.passes(raft) {
+    invariant own_luck >= chance.repeated(sweep.detection, earlier)
+
     if own_luck < chance.repeated(sweep.detection, earlier + 1) {
+      proof chance.more_passes_see_more(sweep.detection, earlier + 1, sweep.passes(raft))
       return Sighting { craft: sortie.craft, minutes_out: pass.hours * 60.0 }
     }
   }
