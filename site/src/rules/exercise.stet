@@ -157,8 +157,6 @@ pub fn clouds(scenario: Scenario, empty_searches: [Plan], wakes: [Wake]) -> List
         plan.is_passed_by_a_craft(wake.course_from(hour_of(scenario, index)), search)
       }
     }
-  } by {
-    plan.only_craft_pass_rafts(search, scenario, wake.course_from(hour_of(scenario, index)))
   }
 
   all
