@@ -109,10 +109,13 @@ pub fn Wake.at(self, hours: F64) -> Point {
 }
 
 // The part of the wake that a search at this hour meets.
-pub fn Wake.course_from(self, hour: Int) -> Course {
-  claim every later, point in result { identical(point, @at(F64(hour + later))) }
+pub fn Wake.course_from(self, hour: Size) -> Course {
+  claim every later, point in result {
+    hour + later >= @hourly.size or identical(point, @hourly[hour + later])
+  }
 
-  var course: Course = [@hourly[0]; passes.hours_followed + 1]
-  for later in 0..course.size { course[later] = @at(F64(hour + later)) }
+  last = @hourly.size - 1
+  var course: Course = [@hourly[last]; passes.hours_followed + 1]
+  for later in 0..course.size { course[later] = @hourly[min(hour + later, last)] }
   course
 }
