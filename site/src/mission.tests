@@ -199,12 +199,12 @@ test "an empty search drifts on to the next without going back, even if it's ski
   tab = launch_with_animation()
   wait(3s)
 
-  var reached = cloud_east(tab)
+  var reached = (cloud_east(tab), hours_shown(tab))
   if each(true, false) { tab.click("Skip to the result") }
   for _ in 0..20 {
     wait(250ms)
-    now = cloud_east(tab)
-    expect now >= reached
+    now = (cloud_east(tab), hours_shown(tab))
+    expect now.0 >= reached.0 and now.1 >= reached.1
     reached = now
   }
 

@@ -19,8 +19,6 @@ fn scrub(hours: F64) {
 fn up_to_a_step(hours: F64) -> F64 { (hours / step_hours).ceil() * step_hours }
 
 pub view Timeline() {
-  // A replay is too quick for its minutes to be read.
-  live hours = if playback.play.running { desk.shown_hours.floor() } else { desk.shown_hours }
   live end = if desk.is_over { desk.latest_hours } else { F64(desk.hour + hours_between_searches) }
 
   <div class="timeline">
@@ -30,7 +28,7 @@ pub view Timeline() {
       on.click={desk.replay(playback.hours else 0.0)}
     />
     <p>
-      <b>"Hour {words.hour(@hours)}"</b>
+      <b>"Hour {words.hour(desk.shown_hours)}"</b>
       <span>
         if playback.hours is not none {
           "Looking back"
@@ -54,7 +52,7 @@ pub view Timeline() {
         min="0"
         max={up_to_a_step(@end)}
         step={step_hours}
-        value={up_to_a_step(@hours)}
+        value={up_to_a_step(desk.shown_hours)}
         on.input={scrub(value)}
       />
     </div>

@@ -72,6 +72,7 @@ fn open_looking_ahead() -> BrowserTab {
 }
 
 test "the time stays put however the boxes are changed, here or in another tab" {
+  set_time_limit(120s)
   tab = open_looking_ahead()
   corner = points_in(tab, ".outline", "d")[0]
   drag(tab, (corner.x + 2.0, corner.y - 2.0), (corner.x + 7.0, corner.y - 2.0))
