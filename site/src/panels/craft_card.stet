@@ -100,7 +100,7 @@ view BoxFields(craft: Craft, box: SearchBox) {
     if Side.of(length) is none { return refuse("Length (nm)", side_refusal) }
     if Side.of(width) is none { return refuse("Width (nm)", side_refusal) }
     if Bearing.of(heading) is none { return refuse("Heading (°)", bearing_refusal) }
-    desk.set_box(craft, SearchBox(box.center(), length, width, heading))
+    desk.set_box(craft, box.reshaped(box.center(), length, width, heading))
   }
 
   <div class="fields">

@@ -9,6 +9,8 @@ pub type Grip = body | corner(Corner) | knob
 
 // The box once its grip has been dragged from one point to another.
 pub fn dragged(box: SearchBox, grip: Grip, from: Point, to: Point) -> SearchBox {
+  claim result.spacing == box.spacing
+
   match grip {
     :body => box.moved_by(to - from)
     :corner(corner) => stretched(box, corner, to - from)
@@ -24,7 +26,7 @@ fn stretched(box: SearchBox, corner: Corner, offset: Point) -> SearchBox {
   starboard = sea.to_starboard(forward)
   (ahead, across) = (limited(diagonal.dot(forward)), limited(diagonal.dot(starboard)))
   center = anchor + (forward * ahead + starboard * across) * 0.5
-  SearchBox(center, ahead.abs(), across.abs(), box.heading)
+  box.reshaped(center, ahead.abs(), across.abs(), box.heading)
 }
 
 fn limited(side: F64) -> F64 { side.abs().clamp(shortest_side, longest_side).copysign(side) }

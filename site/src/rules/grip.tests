@@ -31,3 +31,9 @@ test "the opposite corner stays put, however far one is dragged" (
   // A box's measures are rounded to a tenth of a mile.
   expect after.corners().any(other => (other - anchor).length() < 0.11)
 }
+
+test "a box keeps its spacing, whichever grip is dragged" (grip: Grip) {
+  (from, to) = (vec2(2.0, 5.0), vec2(6.0, 7.0))
+  expect dragged(upright.with_spacing(120), grip, from, to)
+    == dragged(upright, grip, from, to).with_spacing(120)
+}

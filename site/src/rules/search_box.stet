@@ -14,18 +14,35 @@ pub const side_refusal = "Give from 1 to 60 miles."
 
 pub type Coordinate = F64 where -chart_reach <= it <= chart_reach
 
+// How far apart the trainee has ordered the tracks to be, in hundredths of a mile.
+pub type Spacing = Int where 20 <= it <= 1000
+pub const spacing_refusal = "Give from 0.2 to 10 miles."
+
+// The nearest spacing, or none if the miles are out of range. A half goes up, even one such as
+// 1.005, which is a little less as a float.
+pub fn nearest_spacing(miles: F64) -> Spacing? {
+  if not (0.2 <= miles <= 10.0) { return none }
+  Spacing((miles * 100.0 + 1e-9).round().to_int_clamped())
+}
+
+pub fn in_miles(hundredths: Int) -> F64 { F64(hundredths) / 100.0 }
+
+// A box with no spacing is on Auto.
 pub data SearchBox {
   east: Coordinate,
   north: Coordinate,
   length: Side,
   width: Side,
   heading: Bearing,
+  spacing: Spacing? = none,
 }
 
 pub SearchBox is Json
 
-// The nearest box to these measures, to a tenth of a mile.
+// The nearest box to these measures, to a tenth of a mile. It's on Auto.
 pub fn SearchBox.new(center: Point, length: F64, width: F64, heading: Int) -> SearchBox {
+  claim result.spacing is none
+
   SearchBox {
     east: tenths_within(center.x, -chart_reach, chart_reach),
     north: tenths_within(center.y, -chart_reach, chart_reach),
@@ -43,16 +60,27 @@ pub fn SearchBox.center(self) -> Point { vec2(@east, @north) }
 
 pub fn SearchBox.area(self) -> F64 { @length * @width }
 
+pub fn SearchBox.with_spacing(self, spacing: Spacing?) -> SearchBox {
+  SearchBox { ..self, spacing }
+}
+
+// The same box with other measures. Every move, turn and resize comes through here.
+pub fn SearchBox.reshaped(self, center: Point, length: F64, width: F64, heading: Int) -> SearchBox {
+  claim result.spacing == @spacing
+
+  SearchBox(center, length, width, heading).with_spacing(@spacing)
+}
+
 pub fn SearchBox.moved_by(self, offset: Point) -> SearchBox {
-  SearchBox(@center() + offset, @length, @width, @heading)
+  @reshaped(@center() + offset, @length, @width, @heading)
 }
 
 pub fn SearchBox.resized(self, length: F64, width: F64) -> SearchBox {
-  SearchBox(@center(), length, width, @heading)
+  @reshaped(@center(), length, width, @heading)
 }
 
 pub fn SearchBox.turned_by(self, degrees: Int) -> SearchBox {
-  SearchBox(@center(), @length, @width, @heading + degrees)
+  @reshaped(@center(), @length, @width, @heading + degrees)
 }
 
 // The point that's so far ahead of the center, and so far to starboard of it.
