@@ -27,6 +27,8 @@ table explain(refusal: Refusal) -> Text {
   :over_shoals  => "It would run aground. Keep a boat's box south of the shoals."
   :too_sparse   => "Its tracks would be more than {widest_spacing} miles apart. "
     + "Make the box smaller, or move it nearer its base."
+  :too_tight(ordered, time_for) => "That spacing takes {ordered} tracks, and it has time for only {time_for}. "
+    + "Order a wider spacing, make the box smaller, or move it nearer its base."
 }
 
 fn suggest(craft: Craft) {

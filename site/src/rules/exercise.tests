@@ -7,6 +7,7 @@ import ./plain_model { chance_of_missing, minutes_of_passes }
 import ./presets { presets }
 import ./samples { Sketch, alone, flat_calm, four_craft, still, trawler, with_the_drift }
 import ./sea { Point }
+import ./search_box { Spacing }
 import ./search_box { SearchBox }
 import ./sortie { Sortie }
 
@@ -34,20 +35,25 @@ test "each search lowers just the rafts that were passed in its own hours" {
 }
 
 // A box for every craft, each within a few miles of a point, so that they overlap.
-fn fleet_around(middle: Point, sketches: [Sketch]) -> Plan {
+fn fleet_around(middle: Point, sketches: [Sketch], spacings: [Spacing?]) -> Plan {
   Map.of(Craft.all, craft => {
-    box = sketches[Int(craft)].box()
-    (craft, SearchBox(middle + box.center() * 0.1, box.length, box.width, box.heading))
+    box = sketches[Int(craft)].box().with_spacing(spacings[Int(craft)])
+    (craft, box.reshaped(middle + box.center() * 0.1, box.length, box.width, box.heading))
   })
 }
 
 test "five searches by all four craft leave the weights that a plain model gives" (
   scenario: Scenario,
   sketches: [[Sketch; 4]; 5],
+  spacings: [[Spacing?; 4]; 5],
 ) {
   wakes = wakes_for(scenario)[..20]
   searches = List.filled_by(5, index => {
-    fleet_around(wakes[0].hourly[scenario.hours_adrift + 6 * index], sketches[index])
+    fleet_around(
+      wakes[0].hourly[scenario.hours_adrift + 6 * index],
+      sketches[index],
+      spacings[index],
+    )
   })
 
   for made, spots in clouds(scenario, searches, wakes) {
@@ -190,4 +196,25 @@ test "at the edge of range, a box that leads the drift beats one that's over the
   )
   far = presets[3].scenario
   expect is_about(log(far, [alone(:cutter, box)], wakes_for(far))[0].chance, percent)
+}
+
+test "an ordered spacing gives its own tracks and chance" {
+  plane = SearchBox(vec2(9.0, 4.0), 19.0, 14.0, 44)
+  helicopter = SearchBox(vec2(8.0, 4.0), 9.0, 8.4, 300)
+  small = plane.resized(6.0, 4.2)
+  (craft, box, tracks, percent) = each(
+    (Craft.plane, plane, 16, 39.76),
+    (Craft.plane, plane.with_spacing(100), 14, 36.91),
+    (Craft.plane, plane.with_spacing(120), 12, 33.84),
+    (Craft.plane, plane.with_spacing(1000), 2, 7.24),
+    (Craft.plane, plane.with_spacing(100).resized(19.0, 12.0), 12, 34.29),
+    (Craft.plane, plane.with_spacing(100).resized(19.0, 12.5), 13, 35.20),
+    (Craft.helicopter, helicopter.with_spacing(120), 7, 16.73),
+    (Craft.helicopter, helicopter.with_spacing(119), 8, 18.36),
+    (Craft.plane, small, 8, 9.27),
+    (Craft.plane, small.with_spacing(20), 8, 9.27),
+    (Craft.cutter, with_the_drift.with_spacing(400), 3, 17.56),
+  )
+  expect Sortie.plan(craft, box).tracks == tracks
+  expect is_about(log(trawler, [alone(craft, box)], wakes_for(trawler))[0].chance, percent)
 }

@@ -1,11 +1,20 @@
 // README.md's model of a search, in plain floats. It takes the drift and the routes from the
-// rules, and works out the hours, the geometry and the chances for itself.
+// rules, and works out the ordered tracks, the hours, the geometry and the chances for itself.
 import vectors { vec2 }
+import ./craft { Craft }
 import ./drift { Wake }
 import ./plan { Plan }
 import ./scenario { Scenario }
 import ./sea { Point }
+import ./search_box { SearchBox }
 import ./sortie { Sortie }
+
+// The fewest tracks that are no farther apart than was ordered, though no more than the craft can
+// steer, or none on Auto. It's all in whole numbers.
+pub fn tracks_ordered(craft: Craft, box: SearchBox) -> Int? {
+  tenths = (box.width * 10.0).round().to_int_clamped()
+  min((10 * tenths).ceil_div(try box.spacing), tenths * craft.most_per_mile / 10)
+}
 
 // Where a raft is so many minutes after the launch, given where it is at each whole hour.
 pub fn raft_at(path: [Point], minutes: F64) -> Point {
@@ -52,9 +61,10 @@ pub fn chance_of_missing(wake: Wake, scenario: Scenario, searches: [Plan]) -> F6
   for index, search in searches {
     for craft, box in search {
       sortie = Sortie.plan(craft, box) catch _ { continue }
-      if box.width > 10.0 * F64(sortie.tracks) { continue }
+      tracks = tracks_ordered(craft, box) else sortie.tracks
+      if box.width > 10.0 * F64(tracks) { continue }
       passes = minutes_of_passes(sortie, wake.hourly[scenario.hours_adrift + 6 * index..]).size
-      missed *= (-craft.sweep_width(scenario) * F64(passes * sortie.tracks) / box.width).exp()
+      missed *= (-craft.sweep_width(scenario) * F64(passes * tracks) / box.width).exp()
     }
   }
 

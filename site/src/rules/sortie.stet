@@ -1,8 +1,9 @@
-// Fits as many back-and-forth tracks into a box as a craft has the endurance for.
+// Fits back-and-forth tracks into a box: those that were ordered, or on Auto, as many as the craft
+// has the endurance for.
 import ./craft { Craft }
 import ./route { Route, Waypoint }
 import ./sea
-import ./search_box { SearchBox }
+import ./search_box { SearchBox, Spacing, in_miles }
 
 pub type Sortie {
   pub readonly craft: Craft,
@@ -20,17 +21,26 @@ pub type Sortie {
     == [@route.limits.base] + pattern(@box, @tracks, @route.limits.base) + [@route.limits.base]
   // Each track answers for a strip of the box, which reaches at most five miles to either side.
   claim @box.width / F64(@tracks) <= 10.0
+  // No craft runs other tracks than those that were ordered.
+  claim if @box.spacing is some(spacing) { @tracks == ordered_tracks(@craft, @box, spacing) }
 
-pub type Refusal = out_of_reach | over_shoals | too_sparse
+pub type Refusal = out_of_reach | over_shoals | too_sparse | too_tight(ordered: Int, time_for: Int)
 
 // How far apart tracks may be, in miles.
 pub const widest_spacing = 10
 
-// A box needs only to keep a boat afloat, and to have room for tracks that are close enough.
+// A box needs only to keep a boat afloat, to have room for tracks that are close enough, and to
+// leave time for any that were ordered.
 pub spec fn can_search(craft: Craft, box: SearchBox) -> Bool {
   (not craft.is_boat() or is_in_deep_water(box))
     and tightest_fit(craft, box) is some((tracks, _))
     and box.width / F64(tracks) <= 10.0
+    and has_time_for_order(craft, box)
+}
+
+spec fn has_time_for_order(craft: Craft, box: SearchBox) -> Bool {
+  spacing = box.spacing else return true
+  route_with(craft, box, ordered_tracks(craft, box, spacing)) is not none
 }
 
 pub fn Sortie.plan(craft: Craft, box: SearchBox) -> Sortie {
@@ -42,16 +52,43 @@ pub fn Sortie.plan(craft: Craft, box: SearchBox) -> Sortie {
   claim (fails Refusal.over_shoals) == is_aground
   claim (fails Refusal.out_of_reach) == (not is_aground and route_with(craft, box, 1) is none)
 
-  // The tracks are as tight as they can be, but no tighter than the craft can steer.
+  // An order is only blamed if the box could be searched on Auto.
+  spec fits_on_auto = tightest_fit(craft, box) is some((most, _)) and box.width / F64(most) <= 10.0
+  claim (fails Refusal.too_tight(_, _))
+    == (not is_aground and fits_on_auto and not has_time_for_order(craft, box))
+
+  // The tracks are no tighter than the craft can steer. On Auto, they're as tight as they can be.
   claim if succeeds { result.tracks <= most_tracks(craft, box) }
-  claim if succeeds and result.tracks < most_tracks(craft, box) {
+  claim if succeeds and box.spacing is none and result.tracks < most_tracks(craft, box) {
     route_with(craft, box, result.tracks + 1) is none
   }
 
   if craft.is_boat() and not is_in_deep_water(box) { fail Refusal.over_shoals }
   (tracks, longest) = tightest_fit(craft, box) else fail Refusal.out_of_reach
   if box.width / F64(tracks) > F64(widest_spacing) { fail Refusal.too_sparse }
-  Sortie { craft, box, tracks, route: longest }
+  spacing = box.spacing else return Sortie { craft, box, tracks, route: longest }
+
+  // An order doesn't stretch the endurance, and fewer tracks wouldn't be what was ordered.
+  ordered = ordered_tracks(craft, box, spacing)
+  as_ordered = route_with(craft, box, ordered) else fail Refusal.too_tight(ordered, tracks)
+  Sortie { craft, box, tracks: ordered, route: as_ordered }
+}
+
+// The fewest tracks that are no farther apart than the spacing, or else all that can be steered.
+fn ordered_tracks(craft: Craft, box: SearchBox, spacing: Spacing) -> Int {
+  claim 1 <= result <= most_tracks(craft, box)
+  claim box.width <= F64(result * spacing) / 100.0 or result == most_tracks(craft, box)
+  claim every fewer in 1..result { box.width > F64(fewer * spacing) / 100.0 }
+
+  var tracks = 1
+  while tracks < most_tracks(craft, box) and not spans(box, tracks, spacing) { tracks += 1 }
+  tracks
+}
+
+// Whether so many tracks at this spacing take in the box's width. It multiplies whole hundredths,
+// since in floats 8.4 / 1.2 is just over 7.
+fn spans(box: SearchBox, tracks: Int, spacing: Spacing) -> Bool {
+  box.width <= in_miles(tracks * spacing)
 }
 
 // The most tracks that the craft can steer and has time for, and their route.

@@ -1,4 +1,5 @@
 import vectors { vec2 }
+import ./plain_model { tracks_ordered }
 import ./samples { Sketch }
 
 // A box whose near edge is so many miles south of the helicopter's base.
@@ -73,15 +74,23 @@ test "each craft goes to the very end of its range, and no farther" {
   expect Sortie.plan(craft, farthest.moved_by(vec2(0.0, -0.1))) fails Refusal.out_of_reach
 }
 
-test "a route that's measured in miles is within its craft's range" (craft: Craft, sketch: Sketch) {
-  sortie = Sortie.plan(craft, sketch.box()) catch _ { return }
+test "a route that's measured in miles is within its craft's range" (
+  craft: Craft,
+  sketch: Sketch,
+  spacing: Spacing?,
+) {
+  sortie = Sortie.plan(craft, sketch.box().with_spacing(spacing)) catch _ { return }
   (east, north, range) = by_hand(craft)
   expect sortie.route.waypoints[0].point() == vec2(east, north)
   expect miles_of(sortie) <= range + 1e-9
 }
 
-test "tracks run a box's whole length, at the stated spacing" (craft: Craft, sketch: Sketch) {
-  box = sketch.box()
+test "tracks run a box's whole length, at the stated spacing" (
+  craft: Craft,
+  sketch: Sketch,
+  spacing: Spacing?,
+) {
+  box = sketch.box().with_spacing(spacing)
   sortie = Sortie.plan(craft, box) catch _ { return }
   (sin, cos) = (F64(box.heading).to_radians().sin(), F64(box.heading).to_radians().cos())
 
@@ -139,4 +148,47 @@ test "spacing is blamed only if no number of tracks is close enough" (
   }
 
   expect Sortie.plan(craft, box) fails Refusal.too_sparse
+}
+
+test "every width and spacing has the tracks that whole numbers give" {
+  // The lifeboat steers closest, so it's the one that can keep to every spacing.
+  for tenths in 10..=600 {
+    for spacing in 20..=1000 {
+      box = SearchBox(vec2(0.0, 0.0), 1.0, F64(tenths) / 10.0, 0).with_spacing(spacing)
+      expect ordered_tracks(:lifeboat, box, spacing) == tracks_ordered(:lifeboat, box)
+    }
+  }
+}
+
+fn refusal_of(craft: Craft, box: SearchBox) -> Refusal? {
+  _ = Sortie.plan(craft, box) catch refusal { return refusal }
+  none
+}
+
+test "an order is run just if it's for no more tracks than Auto has, and Auto's refusals stand" (
+  craft: Craft,
+  sketch: Sketch,
+  spacing: Spacing,
+) {
+  box = sketch.box().with_spacing(spacing)
+  auto = Sortie.plan(craft, sketch.box()) catch refusal {
+    expect refusal_of(craft, box) == refusal
+    return
+  }
+
+  wanted = tracks_ordered(craft, box) else panic("a spacing was ordered")
+  if wanted <= auto.tracks {
+    expect Sortie.plan(craft, box).tracks == wanted
+  } else {
+    expect refusal_of(craft, box) == Refusal.too_tight(wanted, auto.tracks)
+  }
+}
+
+test "an order may use the last of the endurance, on Auto's own route, and no more" {
+  box = SearchBox(vec2(9.0, 4.0), 19.0, 14.0, 44)
+  tightest = Sortie.plan(:plane, box.with_spacing(88))
+  expect (tightest.tracks, tightest.timing().spare) == (16, 1)
+  expect tightest.route == Sortie.plan(:plane, box).route
+  expect Sortie.plan(:plane, box.with_spacing(87)) fails Refusal.too_tight(17, 16)
+  expect Sortie.plan(:plane, box.with_spacing(20)) fails Refusal.too_tight(28, 16)
 }
