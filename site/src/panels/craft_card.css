@@ -21,7 +21,13 @@ header { display: flex; align-items: center; gap: 4px; min-height: 34px }
 
 p { margin: 0 0 4px; font-size: 13px }
 
-.fields { display: grid; grid-template-columns: repeat(3, minmax(0, 1fr)) auto; align-items: end; gap: 6px }
-.fields label { gap: 2px; color: var(--muted-foreground); font-size: 12px; font-weight: normal }
+.fields { display: grid; grid-template-columns: repeat(4, minmax(0, 1fr)); align-items: end; gap: 6px }
+.fields label { gap: 2px; color: var(--muted-foreground); font-size: 12px; font-weight: normal; white-space: nowrap }
 .fields input { color: var(--foreground) }
 .fields input:invalid { border-color: var(--destructive) }
+.fields button { grid-column: 1 / -1 }
+
+/* Four labels don't fit across the narrowest phones. */
+@media (max-width: 359px) {
+  .fields { grid-template-columns: repeat(2, minmax(0, 1fr)) }
+}

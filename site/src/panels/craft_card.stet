@@ -10,7 +10,9 @@ import ../rules/cloud
 import ../rules/craft { Craft }
 import ../rules/plan
 import ../rules/sea { Bearing, bearing_refusal }
-import ../rules/search_box { SearchBox, Side, side_refusal }
+import ../rules/search_box {
+  SearchBox, Side, in_miles, nearest_spacing, side_refusal, spacing_refusal,
+}
 import ../rules/sortie { Refusal, Sortie, widest_spacing }
 import ../words
 import ./figures { Figures }
@@ -23,12 +25,13 @@ fn status_of(craft: Craft, assigned: SearchBox?) -> Status {
 }
 
 table explain(refusal: Refusal) -> Text {
-  :out_of_reach => "It can't run even one track there and get home. Move the box nearer its base."
-  :over_shoals  => "It would run aground. Keep a boat's box south of the shoals."
-  :too_sparse   => "Its tracks would be more than {widest_spacing} miles apart. "
+  :out_of_reach                 => "It can't run even one track there and get home. Move the box nearer its base."
+  :over_shoals                  => "It would run aground. Keep a boat's box south of the shoals."
+  :too_sparse                   => "Its tracks would be more than {widest_spacing} miles apart. "
     + "Make the box smaller, or move it nearer its base."
-  :too_tight(ordered, time_for) => "That spacing takes {ordered} tracks, and it has time for only {time_for}. "
-    + "Order a wider spacing, make the box smaller, or move it nearer its base."
+  :too_tight(ordered, time_for) =>
+    "That order takes {ordered} tracks, and it has time for only {time_for}. "
+      + "Order a wider spacing, make the box smaller, or move it nearer its base."
 }
 
 fn suggest(craft: Craft) {
@@ -105,6 +108,12 @@ view BoxFields(craft: Craft, box: SearchBox) {
     desk.set_box(craft, box.reshaped(box.center(), length, width, heading))
   }
 
+  fn order_spacing(typed: F64?) {
+    miles = typed else return desk.set_box(craft, box.with_spacing(none))
+    spacing = nearest_spacing(miles) else return refuse("Spacing (nm)", spacing_refusal)
+    desk.set_box(craft, box.with_spacing(spacing))
+  }
+
   <div class="fields">
     <label>
       "Length (nm)"
@@ -128,6 +137,15 @@ view BoxFields(craft: Craft, box: SearchBox) {
         inputmode="numeric"
         value={Int(box.heading)}
         on.change={reshape(box.length, box.width, value)}
+      />
+    </label>
+    <label>
+      "Spacing (nm)"
+      <input
+        inputmode="decimal"
+        placeholder="Auto"
+        value={box.spacing.map(spacing => in_miles(spacing))}
+        on.change={order_spacing(value)}
       />
     </label>
     <button

@@ -1,11 +1,11 @@
 import test_tabs { BrowserTab, css, role }
 import vectors { vec2 }
-import ../helpers { drag, open_chart, open_plan, enter, messages, percent_in, points_in }
+import ../helpers { chart, drag, open_chart, open_plan, enter, messages, percent_in, points_in }
 import ../rules/bounds { Bounds }
 import ../rules/craft { Craft }
 import ../rules/exercise
 import ../rules/plain_model { minutes_of_passes }
-import ../rules/samples { four_craft, trawler }
+import ../rules/samples { alone, four_craft, trawler }
 import ../rules/sea { Point }
 import ../rules/search_box { SearchBox }
 import ../rules/sortie { Sortie }
@@ -191,4 +191,146 @@ test "a suggested box is better than the first one, or the page says that there'
   expect tab.has_text(css(".craft .danger"), "get home")
   tab.click("Suggest a box")
   expect tab.is_visible("No useful box was found within the lifeboat's reach.")
+}
+
+const spacing_field = "Spacing (nm)"
+const plane_box = SearchBox(vec2(9.0, 4.0), 19.0, 14.0, 44)
+
+fn open_ordered(craft: Craft, box: SearchBox, typed: Str) -> BrowserTab {
+  tab = open_plan(alone(craft, box))
+  tab.click(craft.label)
+  enter(tab, spacing_field, typed)
+  tab
+}
+
+// What the open card says of its tracks, which have to be the ones that are drawn, and its chance.
+fn tracks_and_chance(tab: BrowserTab) -> Text {
+  ends = points_in(tab, ".selected .tracks", "d")
+  said = tab.texts(css(".spacing"))[0].cut_text(". Its lookouts").0
+  apart = said.cut_text("spaced ").1?.cut(' ').0.to_float() else panic("no spacing is given")
+  expect said.contains(" {ends.size / 2} tracks,")
+  for turn in 1..ends.size / 2 {
+    // The chart is drawn to a hundredth of a mile, as the card is written.
+    expect (ends[2 * turn] - ends[2 * turn - 1]).length().is_near(apart, 0.02)
+  }
+
+  chances = tab.texts(css(".alone, .product div:last-child dd, #chance"))
+  expect chances == [chances[0]; 3]
+  "{said}: {chances[0]}"
+}
+
+const ordered_at_1 = "You ordered 14 tracks, spaced 1.00 nm: 36.9%"
+
+test "a box starts on Auto, and an ordered spacing changes its tracks, times and chances" {
+  tab = open_plan(alone(:plane, plane_box))
+  tab.click("Plane")
+  expect tab.value(spacing_field) == "" and tab.attribute(spacing_field, "placeholder") == "Auto"
+  expect tracks_and_chance(tab) == "Time for 16 tracks, spaced 0.88 nm: 39.7%"
+  expect tab.is_visible("Spare 1 min")
+  enter(tab, spacing_field, "1")
+  expect tracks_and_chance(tab) == ordered_at_1 and tab.is_visible("Spare 16 min")
+  expect tab.texts(css(".product dd")) == ["71.5%", "51.6%", "36.9%"]
+  enter(tab, spacing_field, "1.2")
+  expect tracks_and_chance(tab) == "You ordered 12 tracks, spaced 1.17 nm: 33.8%"
+  expect tab.is_visible("Spare 31 min")
+  enter(tab, spacing_field, "10")
+  expect tracks_and_chance(tab) == "You ordered 2 tracks, spaced 7.00 nm: 7.2%"
+}
+
+test "a spacing stays with its box, however that's changed, and after a reload" {
+  set_time_limit(120s)
+  tab = open_ordered(:plane, plane_box, "1")
+  enter(tab, "Width (nm)", "12")
+  expect tracks_and_chance(tab) == "You ordered 12 tracks, spaced 1.00 nm: 34.2%"
+  tab.press_in(chart, "shift+right")
+  expect tab.value("Width (nm)") == "12.5"
+
+  // It's just under 35.2%, and is shown rounded down.
+  expect tracks_and_chance(tab) == "You ordered 13 tracks, spaced 0.96 nm: 35.1%"
+
+  for change in 0..5 {
+    corners = points_in(tab, ".outline", "d")
+    match change {
+      0 => drag(tab, (9.0, 4.0), (10.0, 3.0))
+      1 => drag(tab, (corners[0].x, corners[0].y), (corners[0].x, corners[0].y - 3.0))
+      2 => tab.press_in(chart, "e")
+      3 => tab.click("Resize")
+      else => tab.click("Suggest a box")
+    }
+
+    expect points_in(tab, ".outline", "d") != corners and tab.value(spacing_field) == "1"
+  }
+
+  suggested = tracks_and_chance(tab)
+  tab.reload()
+  tab.click("Plane")
+  expect tab.value(spacing_field) == "1" and tracks_and_chance(tab) == suggested
+}
+
+test "a spacing is rounded to a hundredth, and one that divides the width adds no track" {
+  tab = open_ordered(:helicopter, SearchBox(vec2(8.0, 4.0), 9.0, 8.4, 300), "1.2")
+  seven = "You ordered 7 tracks, spaced 1.20 nm: 16.7%"
+  expect tracks_and_chance(tab) == seven
+  enter(tab, spacing_field, "1.19")
+  expect tracks_and_chance(tab) == "You ordered 8 tracks, spaced 1.05 nm: 18.3%"
+  for _ in 0..2 {
+    enter(tab, spacing_field, "1.196")
+    expect tracks_and_chance(tab) == seven and tab.value(spacing_field) == "1.2"
+  }
+}
+
+test "an order for more tracks than can be steered gets those that can, and says so" {
+  tab = open_ordered(:plane, plane_box.resized(6.0, 4.2), "0.2")
+  expect tracks_and_chance(tab)
+    == "You ordered 8 tracks, spaced 0.53 nm. It can't steer them any closer: 9.2%"
+  expect tab.is_visible("Spare 1 h 42")
+}
+
+test "an order that outlasts the endurance is explained, and counts for nothing until it fits" {
+  tab = open_ordered(:plane, plane_box, "0.5")
+  expect tab.texts(css(".craft .danger")) == [
+    "That order takes 28 tracks, and it has time for only 16. "
+      + "Order a wider spacing, make the box smaller, or move it nearer its base.",
+  ]
+  expect tab.count(css(".box.refused")) == 1 and tab.count(css(".tracks")) == 0
+  expect tab.texts(css("#chance")) == ["0.0%"] and tab.is_disabled("Launch search")
+  tab.click("Suggest a box")
+  expect tab.value(spacing_field) == "0.5" and percent_in(tab, "#chance") > 35.0
+}
+
+test "a spacing that's out of range or isn't a number changes nothing, and is told so" {
+  set_time_limit(120s)
+  typed = each("0", "0.19", "0.196", "10.5", "-1", "−1", "wide", "NaN")
+  tab = open_ordered(:plane, plane_box, "1")
+  enter(tab, spacing_field, typed)
+  said = if typed is "wide" | "NaN" { "This isn't valid." } else { "Give from 0.2 to 10 miles." }
+  expect messages(tab) == ["Spacing (nm): {said}"]
+  tab.focus(chart)
+  expect tracks_and_chance(tab) == ordered_at_1 and tab.value(spacing_field) == "1"
+}
+
+test "emptying the spacing goes back to Auto and can be undone, and a recall forgets it" {
+  tab = open_ordered(:plane, plane_box, "1")
+  enter(tab, spacing_field, "")
+  expect tracks_and_chance(tab) == "Time for 16 tracks, spaced 0.88 nm: 39.7%"
+  tab.click("Undo")
+  expect tracks_and_chance(tab) == ordered_at_1 and tab.value(spacing_field) == "1"
+  tab.click("Recall the plane")
+  tab.click("Send the plane")
+  expect tab.value(spacing_field) == "" and tab.has_text(css(".spacing"), "Room for only")
+}
+
+test "a card's fields are even on a phone, and their labels fit" {
+  tab = open_ordered(:plane, plane_box, "1.25")
+  width = each(320, 360, 390)
+  tab.resize(width, 740)
+  expect not tab.overflows_horizontally(css("html"))
+    and not tab.overflows_horizontally(css(".open"))
+  first = tab.bounding_box(css(".fields label:first-child"))
+  for field in 2..=4 {
+    other = tab.bounding_box(css(".fields label:nth-child({field})"))
+    expect not tab.overflows_horizontally(css(".fields label:nth-child({field})"))
+    expect other.height == first.height and other.width.is_near(first.width, 0.1)
+    if width >= 360 { expect other.y == first.y }
+  }
 }

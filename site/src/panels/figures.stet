@@ -10,9 +10,17 @@ pub view Figures(sortie: Sortie) {
 
   <Endurance timing={sortie.timing()}/>
   <p class="spacing">
-    if sortie.is_at_tightest() { "Room for only " } else { "Time for " }
+    if sortie.box.spacing is not none {
+      "You ordered "
+    } else if sortie.is_at_tightest() {
+      "Room for only "
+    } else {
+      "Time for "
+    }
     <b>"{sortie.tracks.with_noun("track", "tracks")}, spaced {sortie.spacing().to_fixed(2)} nm"</b>
-    ". Its lookouts sweep {sortie.craft.sweep_width(desk.scenario).to_fixed(2)} nm in this weather."
+    ". "
+    if sortie.is_wider_than_ordered() { "It can't steer them any closer. " }
+    "Its lookouts sweep {sortie.craft.sweep_width(desk.scenario).to_fixed(2)} nm in this weather."
   </p>
   <dl class="product">
     <div><dt>"Raft passed"</dt><dd>{words.percent(@odds.passed)}</dd></div>

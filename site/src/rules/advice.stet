@@ -27,17 +27,20 @@ pub fn first_box(craft: Craft, spots: [Spot]) -> SearchBox {
 // A good box for one craft, given the rest of the plan, or none if it can add nothing. It climbs
 // from the best of several starts, so it may not be the best box of all.
 pub fn suggest(craft: Craft, so_far: Plan, scenario: Scenario, spots: [Spot]) -> SearchBox? {
+  claim if result is some(box) { box.spacing == so_far.get(craft)?.spacing }
+
   others = plan.sorties(so_far).filter(sortie => sortie.craft != craft)
   missed = cloud.after_empty_search(spots, others.map(sortie => plan.sweep(sortie, scenario)))
   climb = Climb { craft, scenario, estimator: Estimator(missed) }
 
   // Each start lies where one raft will be halfway through the search. The headings take turns.
-  var starts: List<SearchBox> = [so_far.get(craft) else first_box(craft, spots)]
+  laid = so_far.get(craft) else first_box(craft, spots)
+  var starts: List<SearchBox> = [laid]
   for i in 0..spots.size by 40 {
-    starts.push(SearchBox(spots[i].course[craft.endurance / 120], 9.0, 9.0, 90 * starts.size))
+    starts.push(laid.reshaped(spots[i].course[craft.endurance / 120], 9.0, 9.0, 90 * starts.size))
   }
 
-  var best = try starts.max_by(box => climb.score(box))
+  var best = try starts.map(box => climb.fitted(box)).max_by(box => climb.score(box))
   for step in [4.0, 2.0, 1.0, 0.4] { best = climb.improve(best, step) }
   if climb.score(best) > 0 { best } else { none }
 }
@@ -50,12 +53,26 @@ fn Climb.score(self, box: SearchBox) -> Chance {
   @estimator.prospect(plan.sweep(sortie, @scenario)).success
 }
 
+// A box that's too big for its ordered spacing scores nothing, and so would those near it. This
+// shrinks it until the craft can search it, so that a climb can follow that limit.
+fn Climb.fitted(self, box: SearchBox) -> SearchBox {
+  if box.spacing is none { return box }
+  for twentieths in reverse 1..=20 {
+    scale = F64(twentieths) / 20.0
+    smaller = box.resized(box.length * scale, box.width * scale)
+    if plan.sortie_for(@craft, smaller) is not none { return smaller }
+  }
+
+  box
+}
+
 // Takes steps of one size for as long as any of them helps.
 fn Climb.improve(self, start: SearchBox, step: F64) -> SearchBox {
   var best = start
   loop {
     to_beat = @score(best)
-    best = neighbors(best, step).first_where(box => @score(box) > to_beat) else return best
+    nearby = neighbors(best, step).map(box => @fitted(box))
+    best = nearby.first_where(box => @score(box) > to_beat) else return best
   }
 }
 

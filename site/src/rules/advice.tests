@@ -1,6 +1,9 @@
 import ./drift
+import ./exercise
 import ./presets { presets }
-import ./samples { alone, drifting, flat_calm, still }
+import ./samples { alone, drifting, flat_calm, still, trawler }
+import ./search_box { Spacing }
+import ./sortie { Refusal, Sortie }
 
 test "a first box is near the weight of the cloud, and not just its points" {
   spots = [
@@ -68,4 +71,21 @@ test "a climb turns a box half round, if working from the other side is all that
   climb = Climb { craft: :cutter, scenario: flat_calm, estimator }
   working_west = SearchBox(vec2(-11.0, 0.0), 18.0, 8.0, 180)
   expect climb.improve(working_west, 0.0) == working_west.turned_by(180)
+}
+
+test "a suggestion keeps to the ordered spacing, even if that's too tight for the box that's laid" {
+  spots = exercise.wakes_for(trawler).map(wake => Spot { course: wake.course_from(12) })
+
+  // Trying 4,500 boxes for each found none better than these.
+  (craft, spacing, best) = each(
+    (Craft.helicopter, Spacing(20), 1790),
+    (Craft.plane, Spacing(100), 4110),
+    (Craft.cutter, Spacing(30), 860),
+    (Craft.lifeboat, Spacing(20), 750),
+  )
+  laid = SearchBox(vec2(8.0, 0.0), 20.0, 20.0, 0).with_spacing(spacing)
+  expect Sortie.plan(craft, laid) fails Refusal.too_tight(_, _)
+  box = suggest(craft, alone(craft, laid), trawler, spots) else panic("the cloud is in reach")
+  expect box.spacing == spacing
+  expect cloud.chance_of_success(spots, plan.sweeps(alone(craft, box), trawler)) > best * 8 / 10
 }

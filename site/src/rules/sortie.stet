@@ -172,6 +172,13 @@ pub fn Sortie.spacing(self) -> F64 { @box.width / F64(@tracks) }
 // Whether it's the craft's steering, and not its endurance, that rules out another track.
 pub fn Sortie.is_at_tightest(self) -> Bool { @tracks >= most_tracks(@craft, @box) }
 
+// Only the craft's steering can make it so.
+pub fn Sortie.is_wider_than_ordered(self) -> Bool {
+  claim if result { @is_at_tightest() }
+
+  @box.spacing is some(spacing) and not spans(@box, @tracks, spacing)
+}
+
 // How the craft's endurance is spent, in minutes.
 pub data Timing { out: Int, searching: Int, home: Int, spare: Int }
 

@@ -28,9 +28,11 @@ fn odds_by(sortie: Sortie, scenario: Scenario, weigh: fn(Sweep) -> Prospect) -> 
 // The areas that are tried, in square miles. They double at every fourth.
 pub const areas = List.filled_by(29, i => 12.5 * (F64(i) / 4.0).exp2())
 
-// The odds of the sortie's box and of others with its center and shape, from smallest to largest.
-// Sizes that the craft can't search are left out.
+// The odds of the sortie's box and of others with its center, shape and ordered spacing, from
+// smallest to largest. Sizes that the craft can't search are left out.
 pub fn curve(sortie: Sortie, scenario: Scenario, estimator: Estimator) -> List<Odds> {
+  claim every odds in result { odds.box.spacing == sortie.box.spacing }
+
   box = sortie.box
   others = areas.filter_map(area => {
     scale = (area / box.area()).sqrt()

@@ -30,3 +30,16 @@ test "a craft that passes no raft is shown the chance of one pass" {
   // 1 - e^-0.9 is 59.34%.
   expect (odds.passed, odds.seen, odds.success) == (0, 5934, 0)
 }
+
+test "the curve keeps to an ordered spacing, and stops where there's no time for it" {
+  sortie = Sortie.plan(:plane, SearchBox(vec2(9.0, 4.0), 19.0, 14.0, 44).with_spacing(100))
+  sizes = curve(sortie, flat_calm, Estimator([Spot { course: still(vec2(9.0, 4.0)) }]))
+  for odds in sizes {
+    tracks = odds.box.width.ceil()
+    expect odds.box.spacing == 100
+    expect F64(odds.seen).is_near(1e4 * (1.0 - (-0.8 * tracks / odds.box.width).exp()), 1.0)
+  }
+
+  // The next size up takes 15 tracks of 19.6 miles, which with the turns and trips is over 375.
+  expect sizes.size == 19 and sizes[18].box == sortie.box
+}
