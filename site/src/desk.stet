@@ -155,7 +155,8 @@ pub fn mark_empty() {
   var next = @current
   next.mark_empty()
   keep(next)
-  replay(reached)
+  playback.move_on_to(0.0)
+  playback.drift_on(reached, @latest_hours)
 }
 
 pub fn mark_found(finder: Craft) { keep(Exercise { ..@kept, stage: :found(finder) }) }

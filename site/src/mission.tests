@@ -205,6 +205,7 @@ test "an empty search drifts on to the next without going back, even if it's ski
     wait(250ms)
     now = (cloud_east(tab), hours_shown(tab))
     expect now.0 >= reached.0 and now.1 >= reached.1
+    expect not tab.is_visible("Looking back")
     reached = now
   }
 

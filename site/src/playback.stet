@@ -1,7 +1,10 @@
 // Lets the chart show another time than the hour that's being planned for.
 
-// This is none unless the chart is looking back.
+// This is none unless the chart is looking back, or drifting on.
 pub var hours: F64? = none
+
+// Whether what's playing is the drift that follows an empty search, and not a look back.
+pub var is_drifting_on = false
 
 // How far the chart has moved on from the search's hour, by looking ahead or during a launch.
 pub var minutes_on = 0.0
@@ -29,9 +32,16 @@ pub action play(from: F64, present: F64) {
   }
 
   @hours = none
+  @is_drifting_on = false
+}
+
+pub fn drift_on(from: F64, present: F64) {
+  @is_drifting_on = true
+  play(from, present)
 }
 
 pub fn rest_at(wanted: F64?) {
   play.stop()
   @hours = wanted
+  @is_drifting_on = false
 }

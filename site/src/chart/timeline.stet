@@ -30,7 +30,9 @@ pub view Timeline() {
     <p>
       <b>"Hour {words.hour(desk.shown_hours)}"</b>
       <span>
-        if playback.hours is not none {
+        if playback.is_drifting_on {
+          "Drifting on"
+        } else if playback.hours is not none {
           "Looking back"
         } else if desk.is_over {
           "Debrief"

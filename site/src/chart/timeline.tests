@@ -17,6 +17,37 @@ test "the page opens by drifting the cloud from the last position" {
   expect tab.texts(readout) == ["Hour 12", "Search 1 of 5"] and has_cloud_at(tab, 8.5, 3.4)
 }
 
+// The cloud is just setting off from the first search's hour for the second's.
+fn open_drifting_on() -> BrowserTab {
+  tab = open_with_helicopter()
+  tab.set_reduced_motion(false)
+  tab.set_frame_rate(4)
+  tab.click("Mark as empty")
+  tab
+}
+
+test "after an empty search the cloud is drifting on until the next, and a replay looks back" {
+  tab = open_drifting_on()
+  expect tab.texts(readout) == ["Hour 12", "Drifting on"]
+  wait(2s)
+  expect tab.texts(readout)[0] != "Hour 12" and tab.texts(readout)[1] == "Drifting on"
+  wait(1s)
+  expect tab.texts(readout) == ["Hour 18", "Search 2 of 5"]
+  tab.click("Play the drift")
+  expect tab.texts(readout) == ["Hour 0", "Looking back"]
+}
+
+test "drifting on ends when the timeline is moved or the search is undone" {
+  tab = open_drifting_on()
+  if each(true, false) {
+    tab.type("Hour shown", "13")
+    expect tab.texts(readout) == ["Hour 13", "Looking back"]
+  } else {
+    tab.click("Undo")
+    expect tab.texts(readout) == ["Hour 12", "Search 1 of 5"]
+  }
+}
+
 test "looking back shows a search's effect only from its own hour" {
   tab = open_with_helicopter()
   tab.click("Mark as empty")
