@@ -1,8 +1,11 @@
-import test_tabs { css }
+import json
+import test_tabs { css, wait }
+import vectors { vec2 }
 import ./helpers {
-  begin_drag, drag, has_cloud_at, has_corner_at, is_drawn_at, open_chart, open_saved,
+  begin_drag, drag, enter, has_cloud_at, has_corner_at, is_drawn_at, open_chart, open_saved,
   open_with_helicopter, point_at, points_in,
 }
+import ./rules/exercise { Exercise }
 
 with test_tabs
 
@@ -112,15 +115,62 @@ test "a saved find that passes wouldn't give stands at its search's hour, with n
   expect is_drawn_at(tab, ".raft", 13.3, -3.7)
 }
 
-const saved_two_searches = `[[["cutter",{"east":8,"north":0,"length":16,"width":11,"heading":50}],`
+const saved_four_craft = `[["cutter",{"east":8,"north":0,"length":16,"width":11,"heading":50}],`
   + `["helicopter",{"east":8,"north":4,"length":9,"width":13,"heading":300}],`
   + `["plane",{"east":9,"north":4,"length":19,"width":14,"heading":44}],`
-  + `["lifeboat",{"east":8,"north":9,"length":13,"width":13,"heading":324}]],`
-  + `[["plane",{"east":17,"north":0,"length":20,"width":16,"heading":44}]]]`
+  + `["lifeboat",{"east":8,"north":9,"length":13,"width":13,"heading":324}]]`
+
+const saved_two_searches =
+  "[{saved_four_craft}," + `[["plane",{"east":17,"north":0,"length":20,"width":16,"heading":44}]]]`
 
 test "searches that were saved while the cloud held still open with a log that goes by passes" {
   tab = open_saved(old_save(saved_two_searches, "[]", `"planning"`))
   tab.click("Log")
   expect tab.texts(css("tbody td"))
     == ["1", "12", "728", "59.0%", "59.0%", "2", "18", "320", "15.4%", "65.3%"]
+}
+
+test "boxes that were saved before a spacing could be ordered open on Auto" {
+  tab = open_saved(old_save("[]", saved_four_craft, `"planning"`))
+  expect tab.texts(css("#chance")) == ["59.0%"]
+  for craft in ["Helicopter", "Plane", "Cutter", "Lifeboat"] {
+    tab.click(craft)
+    expect tab.value("Spacing (nm)") == "" and tab.has_text(css(".spacing"), "Time for")
+  }
+}
+
+test "a search keeps its ordered spacings, and the next search's boxes start on Auto" {
+  set_time_limit(120s)
+  tab = open_saved(old_save("[]", saved_four_craft, `"planning"`))
+  tab.click("Cutter")
+  enter(tab, "Spacing (nm)", "4")
+  expect tab.texts(css(".spacing b, .cutter .alone")) == ["17.5%", "3 tracks, spaced 3.67 nm"]
+  tab.click("Plane")
+  enter(tab, "Spacing (nm)", "1")
+  expect tab.texts(css("#covered, #chance")) == ["76.4%", "58.0%"]
+
+  tab.set_reduced_motion(false)
+  tab.set_frame_rate(2)
+  tab.click("Mark as empty")
+  expect tab.is_visible("Drifting on")
+  wait(4s)
+  expect tab.texts(css(".timeline p > *")) == ["Hour 18", "Search 2 of 5"]
+  tab.set_reduced_motion(true)
+
+  tab.click("Send the plane")
+  expect tab.value("Spacing (nm)") == ""
+
+  // A pointer can't place the box exactly, so it's moved as another tab would move it.
+  var stored = json.decode<Exercise>(tab.stored(:local, "exercise") else panic("nothing was saved"))
+  stored.plan[:plane] = stored.plan[:plane].reshaped(vec2(17.0, 0.0), 20.0, 16.0, 44)
+  tab.store(:local, "exercise", json.encode(stored))
+  expect tab.has_text(css(".spacing"), "Time for 14 tracks")
+  expect tab.texts(css("#chance")) == ["16.1%"]
+
+  enter(tab, "Spacing (nm)", "2")
+  for _ in 0..2 {
+    tab.click("Log")
+    expect tab.texts(css("tbody td")) == ["1", "12", "728", "58.0%", "58.0%"]
+    tab.reload()
+  }
 }

@@ -1,11 +1,16 @@
 import json
 import test_tabs { BrowserTab, css, wait }
+import vectors { vec2 }
 import ./helpers {
   begin_drag, drag, enter, has_corner_at, open_chart, open_with_helicopter, pixel_of, points_in,
-  is_drawn_at, has_cloud_at, open_saved, drawn_dots,
+  is_drawn_at, has_cloud_at, open_saved, drawn_dots, open_plan,
 }
 import ./rules/exercise { Exercise }
-import ./rules/samples { four_craft, trawler }
+import ./rules/plain_model { minutes_of_passes }
+import ./rules/samples { alone, four_craft, trawler }
+import ./rules/search_box { SearchBox }
+import ./rules/sortie { Sortie }
+import ./rules/truth
 
 with test_tabs
 
@@ -258,4 +263,19 @@ test "a find is the same however the launch is seen, and after a reload" {
   if way == :skipped { tab.click("Skip to the result") }
   wait(if way == :skipped { 1s } else { 9s })
   expect debrief_of(tab) == found
+}
+
+test "a launch runs the ordered tracks, and sights the raft from one of them" {
+  box = SearchBox(vec2(12.0, -2.0), 8.0, 8.0, 0)
+  wake = truth.real_wake(trawler, [], exercise.wakes_for(trawler))
+  [on_auto, as_ordered] = [box, box.with_spacing(60)].map(
+    laid => minutes_of_passes(Sortie.plan(:helicopter, laid), wake.hourly[12..])
+  ) else panic("two were asked for")
+  expect as_ordered.size == 1 and on_auto.all(minutes => minutes > as_ordered[0] + 5.0)
+
+  tab = open_plan(alone(:helicopter, box.with_spacing(60)))
+  tab.click("Launch search")
+  minutes = as_ordered[0].to_int_clamped()
+  expect tab.is_visible("It was sighted {minutes / 60} h {minutes % 60} after the launch.")
+  expect points_in(tab, ".box .tracks", "d").size == 2 * 14
 }

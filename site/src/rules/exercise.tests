@@ -218,3 +218,13 @@ test "an ordered spacing gives its own tracks and chance" {
   expect Sortie.plan(craft, box).tracks == tracks
   expect is_about(log(trawler, [alone(craft, box)], wakes_for(trawler))[0].chance, percent)
 }
+
+test "a plan with ordered spacings has their chances, and leaves their weights to the next search" {
+  var search = four_craft()
+  search[:cutter].spacing = 400
+  search[:plane].spacing = 100
+  expect cloud.prospect(spots_after(trawler, []), plan.sweeps(search, trawler)).passed == 7645
+  searches = [search, alone(:plane, SearchBox(vec2(17.0, 0.0), 20.0, 16.0, 44))]
+  [first, second] = log(trawler, searches, wakes_for(trawler)) else panic("two lines")
+  expect is_about(first.chance, 58.09) and is_about(second.chance, 16.18)
+}
