@@ -37,11 +37,18 @@ pub fn suggest(craft: Craft, so_far: Plan, scenario: Scenario, spots: [Spot]) ->
   laid = so_far.get(craft) else first_box(craft, spots)
   var starts: List<SearchBox> = [laid]
   for i in 0..spots.size by 40 {
+    invariant every start in starts { start.spacing == laid.spacing }
+
     starts.push(laid.reshaped(spots[i].course[craft.endurance / 120], 9.0, 9.0, 90 * starts.size))
   }
 
   var best = try starts.map(box => climb.fitted(box)).max_by(box => climb.score(box))
-  for step in [4.0, 2.0, 1.0, 0.4] { best = climb.improve(best, step) }
+  for step in [4.0, 2.0, 1.0, 0.4] {
+    invariant best.spacing == laid.spacing
+
+    best = climb.improve(best, step)
+  }
+
   if climb.score(best) > 0 { best } else { none }
 }
 
@@ -56,6 +63,8 @@ fn Climb.score(self, box: SearchBox) -> Chance {
 // A box that's too big for its ordered spacing scores nothing, and so would those near it. This
 // shrinks it until the craft can search it, so that a climb can follow that limit.
 fn Climb.fitted(self, box: SearchBox) -> SearchBox {
+  claim result.spacing == box.spacing
+
   if box.spacing is none { return box }
   for twentieths in reverse 1..=20 {
     scale = F64(twentieths) / 20.0
@@ -68,6 +77,8 @@ fn Climb.fitted(self, box: SearchBox) -> SearchBox {
 
 // Takes steps of one size for as long as any of them helps.
 fn Climb.improve(self, start: SearchBox, step: F64) -> SearchBox {
+  claim result.spacing == start.spacing
+
   var best = start
   loop {
     to_beat = @score(best)
@@ -78,6 +89,8 @@ fn Climb.improve(self, start: SearchBox, step: F64) -> SearchBox {
 
 // Half a turn leaves a box where it is, but the craft works across it from the other side.
 fn neighbors(box: SearchBox, step: F64) -> List<SearchBox> {
+  claim every other in result { other.spacing == box.spacing }
+
   [step, -step].flat_map(miles => [
     box.moved_by(vec2(miles, 0.0)),
     box.moved_by(vec2(0.0, miles)),

@@ -3,7 +3,7 @@
 import ./craft { Craft }
 import ./route { Route, Waypoint }
 import ./sea
-import ./search_box { SearchBox, Spacing, in_miles }
+import ./search_box { SearchBox, Side, Spacing, in_miles }
 
 pub type Sortie {
   pub readonly craft: Craft,
@@ -80,9 +80,22 @@ fn ordered_tracks(craft: Craft, box: SearchBox, spacing: Spacing) -> Int {
   claim box.width <= F64(result * spacing) / 100.0 or result == most_tracks(craft, box)
   claim every fewer in 1..result { box.width > F64(fewer * spacing) / 100.0 }
 
+  // No order leaves a raft in the box more than five miles from a track.
+  claim box.width / F64(result) <= 10.0
+
   var tracks = 1
   while tracks < most_tracks(craft, box) and not spans(box, tracks, spacing) { tracks += 1 }
+  proof is_close_enough(box.width, tracks, spacing)
   tracks
+}
+
+// Rounding can't take tracks that keep to an order over the limit. Seven are enough for any box.
+proof fn is_close_enough(width: Side, tracks: Int, spacing: Spacing) {
+  claim if 1 <= tracks <= 300 and width <= F64(tracks * spacing) / 100.0 {
+    width / F64(tracks) <= 10.0
+  }
+
+  cases tracks == 1, tracks == 2, tracks == 3, tracks == 4, tracks == 5, tracks == 6
 }
 
 // Whether so many tracks at this spacing take in the box's width. It multiplies whole hundredths,
@@ -137,6 +150,10 @@ fn route_with(craft: Craft, box: SearchBox, tracks: Int) -> Route? {
   spec base = craft.limits().base
   spec meters = route.sum_of_legs([base] + pattern(box, tracks, base) + [base])
   claim (result is none) == (meters * 60 > Int(craft.knots) * 1852 * craft.endurance)
+  claim if result is some(found) {
+    found.limits == craft.limits()
+      and found.waypoints == [base] + pattern(box, tracks, base) + [base]
+  }
 
   limits = craft.limits()
   Route.through(pattern(box, tracks, limits.base), limits)
