@@ -39,8 +39,15 @@ view Lesson() {
     </li>
     <li>
       <b>"Lay a box for each craft. "</b>
-      "Drag it by its middle, resize it by a corner, and turn it by its knob. The endurance that's "
-      "left after the trips out and home is spent on as many tracks as will fit."
+      "Drag it by its middle, resize it by a corner, and turn it by its knob. On Auto, the endurance "
+      "that's left after the trips out and home is spent on as many tracks as will fit."
+    </li>
+    <li>
+      <b>"Order a spacing, if you like. "</b>
+      "Type from 0.2 to 10 miles under Spacing, and the craft runs the fewest tracks that are no "
+      "farther apart than that, though no more than it can steer. The order stays with the box, so a "
+      "wider box gets more tracks, and it's refused if the craft hasn't the endurance for them. Empty "
+      "the field to go back to Auto, and see what a round figure costs."
     </li>
     <li>
       <b>"Count the passes. "</b>
@@ -48,7 +55,7 @@ view Lesson() {
       "on a track, within half a spacing to either side. Each pass has a chance of "
       "1 − e"<sup>"−sweep ÷ spacing"</sup>
       " of seeing it, and a second pass only helps when the first has missed. A bigger box passes "
-      "more rafts, but its tracks are farther apart."
+      "more rafts, but on Auto its tracks are farther apart."
     </li>
     <li>
       <b>"Lead the drift. "</b>

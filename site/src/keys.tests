@@ -42,11 +42,18 @@ test "the arrows in a field or on a slider leave the box alone" {
   expect tab.value("Wind speed") == "19" and has_corner_at(tab, 0.3, 10.4)
 }
 
+test "digits and Delete in the spacing field neither send nor recall a craft" {
+  tab = open_with_helicopter()
+  for key in ["2", "delete"] { tab.press_in("Spacing (nm)", key) }
+  expect tab.count(css(".box")) == 1 and tab.count(css(".box.helicopter")) == 1
+}
+
 test "keys do nothing behind the help" {
   tab = open_chart()
   tab.click("Help")
   expect tab.has_text(role(:dialog), "Read the cloud.")
     and tab.has_text(role(:dialog), "Lead the drift.")
+    and tab.has_text(role(:dialog), "Order a spacing")
   tab.press("1")
   tab.click("Close")
   expect tab.count(role(:dialog)) == 0 and tab.count(css(".box")) == 0
