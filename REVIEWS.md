@@ -31,3 +31,49 @@ The built page was driven in Chromium with mouse, key and touch events. Suggest 
 - Thirty entries for Spacing: the range's ends, halves, words, commas, exponents and blanks. A half-typed spacing followed by a drag, Undo, a recall, a launch, a reload, or another tab's search.
 - Double clicks on Send, Launch, Skip and the fifth "Mark as empty", an edit in another tab during a launch, and "Drifting on".
 - Links at the sliders' ends, played through with Suggest, and broken links. Suggest from a 60 × 60 box took about 0.2 s. Nothing panicked.
+
+## 2027-01-08: the same page, at 5cae5d8, where the first review didn't look
+
+Four bugs were found, all in the controls, and no breach of SPEC.md's four rules. The first review's bug and questions are still open. Each input starts in Overdue trawler's first search. Touch was emulated in Chromium, and not tried on a real phone.
+
+### Bug 1: "Skip to the result", pressed as the raft is found, wipes the exercise
+
+- **Input:** with animation on, set the case number to 1110, give the plane 9 E, 4 N, 19 × 14, 44° on Auto, and launch. The raft is found after about 2.6 s. Aim for "Skip to the result", and press 0.2 s after the find.
+- **Right answer:** the debrief, "The plane found the raft". The trainee asked for the result, can't know when a find will come, and can't react in that time.
+- **What it did:** "Try this scenario again" had taken the button's place, and got the press. The exercise started over and was saved empty, with no message. Undo brings it back, but only until a reload. It happens by mouse and by touch.
+- This is close to the first review's question 4, but takes just one press, on a button that's meant to be pressed then.
+
+### Bug 2: scrolling the Scenario tab on a phone changes the scenario
+
+- **Input:** at 390 × 800, open Scenario. Swipe straight down to scroll, with the finger starting near the right end of the Wind speed slider.
+- **Right answer:** the tab scrolls, and the exercise stays as it is. The trainee has to scroll to see all the sliders, and they take up nearly half of that area.
+- **What it did:** the tab scrolled, and the wind went from 18 to 42 knots. That was saved, so the cloud changed and the exercise became "Your own scenario", with no message. Of 30 swipes from random places among the sliders, 18 changed the scenario. Undo mends it, if it's noticed. A plain slider in Chromium acts the same way.
+
+### Bug 3: the timeline can't look ahead on a small phone that's held sideways
+
+- **Input:** at 640 × 360, tap or drag the timeline to hour 15.
+- **Right answer:** hour 15, "Looking ahead", as README.md's "Lead the drift" says.
+- **What it did:** the slider is 10 px wide, and every tap or drag that moves it gives hour 0. At 568 × 320 it has no width and can't be moved, and the legend lies over it. At 667 × 375 it's 37 px wide, and moves by most of an hour for each pixel. It's usable at 740 × 360, and with the phone upright.
+
+### Bug 4: a canceled touch on a slider leaves a scenario showing that isn't kept
+
+- **Input:** in Scenario, drag Wind speed to 42 knots with a finger, and have the browser cancel the touch, as it does when the system takes over a gesture. Then go to Plan, and send the plane.
+- **Right answer:** either the wind goes back to 18 at once, as a box does when its drag is canceled, or 42 is kept.
+- **What it did:** the page went on showing 42 knots and "Your own scenario", with nothing saved and Undo disabled. Sending the plane then changed it back to Overdue trawler at 18 knots, with no message.
+
+### For the owner to decide
+
+1. **Should another tab's change end Undo for a replaced exercise?** README.md says that choosing another exercise "can be undone until the tab is reloaded". Make a search, choose Lee shore, and send a craft in a second tab. Undo is then disabled, and the search is gone for good. That protects the other tab's work, but README.md doesn't say so.
+2. **Should a tap on the water end a look back?** Slide the timeline back to hour 5 and click the sea, and it jumps to hour 12. README.md says that "the time stays put until the trainee moves it". That holds for looking ahead, which is all that its ticket asked for.
+3. **Should a copied link say that it leaves the searches out?** After an empty search, the page still says "Whoever opens the link gets this same cloud." The link holds only the scenario, so it gives the first search's cloud, with nothing faded.
+
+### What was tried
+
+The built page was driven in Chromium, and the rules were swept by tests that weren't committed. Only the above went wrong.
+
+- About 4,000 random presses, drags, keys and entries, by mouse and touch, with and without animation. At 458 points the chart and the plan's chance matched a second browser that was given the save. Nothing panicked.
+- A tab that was frozen, or left and reached again by Back, while another made searches. Blocked storage, which is reported. A reload while a link is asking.
+- Numbers typed in German, French and Arabic browsers. Caps Lock, shifted digits, Undo inside a field, and a launch by keys alone. Double clicks on Recall, Start over and each exercise. A pinch that starts on a box, and Escape on a slider.
+- 300,000 rafts in 150 scenarios near the coast, half of which beached. None crossed as much as 0.01 mile of land in an hour.
+- 1,000 searches by Suggest's boxes in 200 random scenarios. They found the raft 278 times, where their chances add up to 272, and each finder was within half a spacing of it. In 3,572 suggestions, none made the plan worse than the box that Send gives, no boat left deep water, and the plot's peak had exactly the chance that it promised.
+- The "Likeliest" shades over 30 evenly weighted clouds, some of them beached. Each held its share of the dots to about 4 points. Shades over a reweighted cloud weren't measured.
