@@ -53,6 +53,33 @@ pub fn enter(tab: BrowserTab, field: Str, text: Str) {
   tab.press("enter")
 }
 
+// The whole window, for steps that are aimed at a place and not at a control.
+pub const screen = css(".app")
+
+pub fn middle_of(tab: BrowserTab, target: Str) -> Point {
+  box = tab.bounding_box(target)
+  vec2(box.x + box.width / 2.0, box.y + box.height / 2.0)
+}
+
+pub type Pointer = mouse | finger
+
+pub fn Pointer.press(self, tab: BrowserTab, place: Point) {
+  if self == :finger { return tab.finger_down(screen, place.x, place.y) }
+  tab.point_at(screen, place.x, place.y)
+  tab.pointer_down()
+}
+
+pub fn Pointer.lift(self, tab: BrowserTab) {
+  if self == :finger { tab.finger_up() } else { tab.pointer_up() }
+}
+
+pub fn Pointer.click(self, tab: BrowserTab, place: Point) {
+  @press(tab, place)
+  @lift(tab)
+}
+
+pub fn saved(tab: BrowserTab) -> Text? { tab.stored(:local, "exercise") }
+
 // What the page's toasts and Stet's own notices say, without their buttons.
 pub fn messages(tab: BrowserTab) -> List<Text> {
   tab.texts(css(".toasts [data-kind], #notices [role=alert]"))

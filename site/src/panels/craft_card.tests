@@ -5,7 +5,7 @@ import ../rules/bounds { Bounds }
 import ../rules/craft { Craft }
 import ../rules/exercise
 import ../rules/plain_model { minutes_of_passes }
-import ../rules/samples { alone, four_craft, trawler }
+import ../rules/samples { alone, four_craft, plane_box, trawler }
 import ../rules/sea { Point }
 import ../rules/search_box { SearchBox }
 import ../rules/sortie { Sortie }
@@ -194,7 +194,6 @@ test "a suggested box is better than the first one, or the page says that there'
 }
 
 const spacing_field = "Spacing (nm)"
-const plane_box = SearchBox(vec2(9.0, 4.0), 19.0, 14.0, 44)
 
 fn open_ordered(craft: Craft, box: SearchBox, typed: Str) -> BrowserTab {
   tab = open_plan(alone(craft, box))

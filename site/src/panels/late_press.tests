@@ -1,0 +1,71 @@
+import json
+import test_tabs { BrowserTab, becomes_true, css, wait }
+import ../helpers { Pointer, middle_of, open_saved }
+import ../rules/exercise { Exercise }
+import ../rules/samples { alone, plane_box, trawler }
+import ../rules/scenario { Scenario }
+import ../rules/sea { Point }
+
+with test_tabs
+
+const skip = "Skip to the result"
+
+// The plane finds this raft.
+const lucky = Exercise {
+  scenario: Scenario { ..trawler, seed: 1110 },
+  plan: alone(:plane, plane_box),
+}
+
+// The fifth search sees nothing.
+const last_chance = Exercise {
+  scenario: trawler,
+  empty_searches: List.filled(4, alone(:plane, plane_box.resized(2.0, 2.0))),
+  plan: alone(:plane, plane_box.resized(5.0, 5.0)),
+}
+
+// Launches with animation, on a phone if it's for a finger, and gives the place where Skip is.
+fn launch(planned: Exercise, pointer: Pointer) -> (BrowserTab, Point) {
+  tab = open_saved(json.encode(planned))
+  if pointer == :finger { tab.resize(390, 800) }
+  tab.set_reduced_motion(false)
+  tab.set_frame_rate(4)
+  tab.click("Launch search")
+  (tab, middle_of(tab, skip))
+}
+
+fn wait_for_skip_to_go(tab: BrowserTab) { expect becomes_true(10s, () => tab.count(skip) == 0) }
+
+test "a press that's meant for Skip, just after a find, leaves the debrief" {
+  set_time_limit(120s)
+  pointer = each(Pointer.all)
+  (tab, place) = launch(lucky, pointer)
+  wait_for_skip_to_go(tab)
+  debrief: List<Text> = [
+    "The plane found the raft",
+    "It was sighted 1 h 09 after the launch.",
+    "39.2%",
+  ]
+  for delay in [200ms, 700ms] {
+    wait(delay)
+    pointer.click(tab, place)
+    expect tab.texts(css(".debrief :is(h2, .sighted, b)")) == debrief
+  }
+
+  wait(1100ms)
+  pointer.click(tab, middle_of(tab, "Try this scenario again"))
+  expect tab.count(css(".debrief")) == 0 and tab.is_visible("Send the plane")
+  tab.click("Undo")
+  expect tab.texts(css(".debrief :is(h2, .sighted, b)")) == debrief
+  tab.reload()
+  expect tab.texts(css(".debrief :is(h2, .sighted, b)")) == debrief
+}
+
+test "a press that's meant for Skip, just after the fifth search, leaves the debrief" {
+  set_time_limit(120s)
+  (tab, place) = launch(last_chance, :mouse)
+  wait_for_skip_to_go(tab)
+  wait(200ms)
+  Pointer.mouse.click(tab, place)
+  expect tab.texts(css(".debrief :is(h2, b)")) == ["The search is called off", "2.1%"]
+  expect tab.count(css("tbody tr")) == 5
+}
