@@ -1,6 +1,6 @@
 import json
 import test_tabs { BrowserTab, becomes_true, css, wait }
-import ../helpers { Pointer, middle_of, open_saved }
+import ../helpers { Pointer, middle_of, open_chart, open_saved, saved }
 import ../rules/exercise { Exercise }
 import ../rules/samples { alone, plane_box, trawler }
 import ../rules/scenario { Scenario }
@@ -28,7 +28,7 @@ fn launch(planned: Exercise, pointer: Pointer) -> (BrowserTab, Point) {
   tab = open_saved(json.encode(planned))
   if pointer == :finger { tab.resize(390, 800) }
   tab.set_reduced_motion(false)
-  tab.set_frame_rate(4)
+  tab.set_frame_rate(1)
   tab.click("Launch search")
   (tab, middle_of(tab, skip))
 }
@@ -68,4 +68,63 @@ test "a press that's meant for Skip, just after the fifth search, leaves the deb
   Pointer.mouse.click(tab, place)
   expect tab.texts(css(".debrief :is(h2, b)")) == ["The search is called off", "2.1%"]
   expect tab.count(css("tbody tr")) == 5
+}
+
+// Each way in which Skip can go.
+type Ending = found | called_off | empty | skipped | changed_elsewhere | found_elsewhere
+
+table Way | pointer: Pointer | key_name: Str? {
+  mouse   | :mouse           | none
+  finger  | :finger          | none
+  enter   | :mouse           | "enter"
+  space   | :mouse           | "space"
+}
+
+fn Way.press(self, tab: BrowserTab, place: Point) {
+  if @key_name is some(key_name) { tab.key_down(key_name) } else { @pointer.press(tab, place) }
+}
+
+fn Way.lift(self, tab: BrowserTab) {
+  if @key_name is some(key_name) { tab.key_up(key_name) } else { @pointer.lift(tab) }
+}
+
+test "no press that begins within a second of Skip's going changes what's saved" {
+  set_time_limit(120s)
+  (ending, way) = (each(Ending.all), each(Way.all))
+  planned = match ending {
+    :called_off => last_chance
+    :empty => Exercise { ..last_chance, empty_searches: [] }
+    else => lucky
+  }
+
+  (tab, place) = launch(planned, way.pointer)
+  tab.focus(skip)
+  match ending {
+    :skipped => tab.click(skip)
+    :changed_elsewhere => open_chart().click("Send the cutter")
+    :found_elsewhere => open_chart().click("Launch search")
+    else => {}
+  }
+
+  wait_for_skip_to_go(tab)
+  outcome = saved(tab)
+  expect outcome != json.encode(planned)
+
+  // The last is still down when the second is up.
+  for (pause, hold) in [(0ms, 0ms), (600ms, 0ms), (300ms, 300ms)] {
+    wait(pause)
+    way.press(tab, place)
+    wait(hold)
+    way.lift(tab)
+    expect saved(tab) == outcome
+
+    // The first key goes wherever the focus was left, and the rest to the button in Skip's place.
+    if ending != :empty { tab.focus(css("aside > footer button:first-child")) }
+  }
+
+  // Then one press is enough. After an empty search there's no plan for it to act on.
+  wait(600ms)
+  way.press(tab, place)
+  way.lift(tab)
+  expect (saved(tab) == outcome) == (ending == :empty)
 }
