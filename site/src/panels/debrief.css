@@ -4,4 +4,4 @@ p { margin: 0 }
 b { color: var(--cloud) }
 
 .again { display: flex; gap: 8px }
-.again button { flex: 1 }
+.again :global(button) { flex: 1 }

@@ -1,6 +1,7 @@
 // How the exercise ended.
 import ../desk
 import ../words
+import ./late_press { GuardedButton }
 
 pub view Debrief() {
   live chance = desk.log.last()?.chance_so_far else 0
@@ -25,9 +26,9 @@ pub view Debrief() {
     </p>
   </div>
   <div class="again">
-    <button on.click={desk.begin(desk.scenario)}>"Try this scenario again"</button>
-    <button class="primary" on.click={desk.begin(desk.scenario.next_case())}>
+    <GuardedButton on.press={desk.begin(desk.scenario)}>"Try this scenario again"</GuardedButton>
+    <GuardedButton class="primary" on.press={desk.begin(desk.scenario.next_case())}>
       "Hide a new raft"
-    </button>
+    </GuardedButton>
   </div>
 }

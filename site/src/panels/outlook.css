@@ -4,4 +4,4 @@
 #chance { color: var(--cloud); font-size: 34px; line-height: 1; font-variant-numeric: tabular-nums }
 
 .actions { display: flex; gap: 8px }
-.actions button { flex: 1 }
+.actions :global(button) { flex: 1 }

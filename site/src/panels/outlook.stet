@@ -3,6 +3,7 @@ import ../desk
 import ../mission
 import ../playback
 import ../words
+import ./late_press { GuardedButton }
 
 pub view Outlook() {
   <div class="outlook">
@@ -28,13 +29,13 @@ view Actions() {
     if mission.is_under_way {
       <button on.click={mission.hurry()}>"Skip to the result"</button>
     } else {
-      <button
+      <GuardedButton
         data-tip="Suppose that nothing is seen, and reweight the cloud"
         disabled={desk.sweeps.is_empty()}
-        on.click={desk.mark_empty()}
+        on.press={desk.mark_empty()}
       >
         "Mark as empty"
-      </button>
+      </GuardedButton>
     }
     <button
       class="primary"

@@ -6,6 +6,7 @@ import ../rules/craft { Craft }
 import ./briefing { Briefing, Story }
 import ./craft_card { CraftCard }
 import ./debrief { Debrief }
+import ./late_press
 import ./outlook { Outlook }
 import ./search_log { SearchLog }
 
@@ -39,7 +40,12 @@ pub view Sidebar() {
         }
       </fieldset>
     </tabs.Panel>
-    <footer tabindex="-1">
+    <footer
+      tabindex="-1"
+      on.pointerdown={late_press.begin()}
+      on.keydown={if not event.repeat { late_press.begin() }}
+      on.click={late_press.end()}
+    >
       if desk.is_over { <Debrief/> } else { <Outlook/> }
     </footer>
   </aside>
