@@ -1,5 +1,9 @@
-import test_tabs { BrowserTab, css }
-import ../helpers { enter, has_cloud_at, messages, open_chart, open_with_helicopter }
+import test_tabs { BoundingBox, BrowserTab, css }
+import vectors { vec2 }
+import ../helpers {
+  Pointer, enter, has_cloud_at, messages, open_chart, open_with_helicopter, saved, screen,
+}
+import ../rules/sea { Point }
 
 with test_tabs
 
@@ -62,4 +66,62 @@ test "a case number that's out of range leaves the cloud alone, and is told the 
   enter(tab, "Case number", each("0", "10000"))
   expect messages(tab) == ["Case number: Give a number from 1 to 9999."]
   expect drawn_cloud(tab) == before and tab.value("Case number") == "1107"
+}
+
+fn open_on_phone() -> BrowserTab {
+  tab = open_chart()
+  tab.resize(390, 800)
+  tab.click("Scenario")
+  tab
+}
+
+// Scrolls a slider to where the tab can still scroll either way, and gives where it then is.
+fn bring_into_view(tab: BrowserTab, slider: Str) -> BoundingBox {
+  tab.scroll_by(css("aside"), 0.0, tab.bounding_box(slider).y - 620.0)
+  tab.bounding_box(slider)
+}
+
+// The point of Wind speed's slider that stands for this many knots. Its thumb is 16 pixels wide.
+fn place_of(wind: BoundingBox, knots: F64) -> Point {
+  vec2(wind.x + 8.0 + (wind.width - 16.0) * knots / 45.0, wind.y + wind.height / 2.0)
+}
+
+fn wind_shown(tab: BrowserTab) -> List<Text> {
+  [tab.value("Wind speed")] + tab.texts(css("hgroup h2, .legend li:first-child"))
+}
+
+const trawlers_wind: List<Text> = ["18", "Wind 18 kn from 326°", "Overdue trawler"]
+
+test "a swipe that starts on Wind speed scrolls the tab, and leaves the wind alone" {
+  tab = open_on_phone()
+  wind = bring_into_view(tab, "Wind speed")
+  start = place_of(wind, 42.0)
+  Pointer.finger.press(tab, start)
+  tab.finger_move(screen, start.x, start.y + 80.0)
+  tab.finger_up()
+  expect tab.bounding_box("Wind speed").y > wind.y + 40.0
+  expect wind_shown(tab) == trawlers_wind and tab.is_disabled("Undo")
+  tab.reload()
+  tab.click("Scenario")
+  expect wind_shown(tab) == trawlers_wind
+}
+
+test "a finger's drag along a slider, or its tap, is saved as one step" {
+  tab = open_on_phone()
+  before = drawn_cloud(tab)
+  wind = bring_into_view(tab, "Wind speed")
+  end = place_of(wind, 42.0)
+  if each(true, false) {
+    Pointer.finger.press(tab, place_of(wind, 18.0))
+    tab.finger_move(screen, end.x, end.y)
+    expect drawn_cloud(tab) != before and saved(tab) is none
+  } else {
+    Pointer.finger.press(tab, end)
+  }
+
+  tab.finger_up()
+  expect wind_shown(tab) == ["42", "Wind 42 kn from 326°", "Your own scenario"]
+  expect saved(tab)?.contains(`"wind_knots":42`) == true
+  tab.click("Undo")
+  expect wind_shown(tab) == trawlers_wind and tab.is_disabled("Undo")
 }
