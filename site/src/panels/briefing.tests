@@ -125,3 +125,39 @@ test "a finger's drag along a slider, or its tap, is saved as one step" {
   tab.click("Undo")
   expect wind_shown(tab) == trawlers_wind and tab.is_disabled("Undo")
 }
+
+const sliders: List<Text> = [
+  "East or west", "North or south", "Likely error", "Time adrift", "Current toward",
+  "Current speed", "Wind from", "Wind speed", "Wind shift",
+]
+
+// All that a slider could change: the sliders, the chart, the hour shown, Undo and the save.
+fn state_of(tab: BrowserTab) -> (List<Text>, Text?, Bool, Text?) {
+  (
+    sliders.map(slider => tab.value(slider)) + tab.texts(css("hgroup h2, .slider b, .timeline p")),
+    drawn_cloud(tab),
+    tab.is_disabled("Undo"),
+    saved(tab),
+  )
+}
+
+test "a swipe that scrolls changes nothing, even for a moment, whichever slider it starts on" {
+  set_time_limit(120s)
+  (share, down) = (each(0.05, 0.95), each(-60.0, 60.0))
+  tab = open_on_phone()
+
+  // A change of scenario would end this look ahead, even if it were taken back.
+  tab.type("Hour shown", "15")
+  before = state_of(tab)
+  expect tab.count(css("aside [type=range]")) == sliders.size
+  for i, slider in sliders {
+    box = bring_into_view(tab, slider)
+    start = vec2(box.x + box.width * share, box.y + box.height / 2.0)
+    Pointer.finger.press(tab, start)
+
+    // A thumb seldom goes quite straight.
+    tab.finger_move(screen, start.x + 15.0 * F64(i % 3 - 1), start.y + down)
+    tab.finger_up()
+    expect (tab.bounding_box(slider).y - box.y) / down > 0.25 and state_of(tab) == before
+  }
+}
