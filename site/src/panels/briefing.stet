@@ -148,18 +148,68 @@ view OtherFields(given: Scenario, on.set: Scenario) {
   <small>"Another case number scatters the cloud afresh, and hides the raft somewhere else."</small>
 }
 
-// The cloud follows the slider as it moves, and the change is kept when it's let go.
+// A finger that has landed on a slider, and may yet scroll. `aimed_at` is the value that the
+// browser set as it landed.
+data Landing { x: F64, y: F64, aimed_at: Int? = none, is_moving_along: Bool = false }
+
+// The cloud follows the slider as it moves, and the change is kept when it's let go. A finger
+// changes nothing until it slides along or lifts.
 view Slider(label: Str, at: Int, low: Int = 0, high: Int, on.slide: Int, children: view()) {
+  var landing: Landing? = none
+  var is_trying = false
+
+  // The browser goes on working a slider after a touch is canceled, so it's replaced by a new one.
+  var cancels = 0
+
+  fn press(event: PointerEvent) {
+    @landing = if event.touch or event.pen {
+      Landing { x: event.client_x, y: event.client_y }
+    } else {
+      none
+    }
+  }
+
+  fn move(event: PointerEvent) {
+    if edit @landing is some(finger) {
+      finger.is_moving_along = (event.client_x - finger.x).abs() > (event.client_y - finger.y).abs()
+    }
+  }
+
+  fn slide(to: Int) {
+    if edit @landing is some(finger) and not finger.is_moving_along {
+      finger.aimed_at = to
+      return
+    }
+
+    @landing = none
+    @is_trying = true
+    on.slide(to)
+  }
+
+  fn let_go() {
+    if @landing.take()?.aimed_at is some(tapped) { slide(tapped) }
+    if replace(edit @is_trying, false) { desk.keep_trial() }
+  }
+
+  fn cancel() {
+    @landing = none
+    @cancels += 1
+  }
+
   <label class="slider">
     <span>{label} <b>children()</b></span>
     <input
+      key={@cancels}
       type="range"
       aria-label={label}
       min={low}
       max={high}
       value={at}
-      on.input={on.slide(value)}
-      on.change={desk.keep_trial()}
+      on.pointerdown={press(event)}
+      on.pointermove={move(event)}
+      on.input={slide(value)}
+      on.change={let_go()}
+      on.pointercancel={cancel()}
     />
   </label>
 }
