@@ -161,3 +161,21 @@ test "a swipe that scrolls changes nothing, even for a moment, whichever slider 
     expect (tab.bounding_box(slider).y - box.y) / down > 0.25 and state_of(tab) == before
   }
 }
+
+test "a canceled touch puts the wind back at once" {
+  tab = open_on_phone()
+  before = drawn_cloud(tab)
+  wind = bring_into_view(tab, "Wind speed")
+  Pointer.finger.press(tab, place_of(wind, 18.0))
+  tab.finger_move(screen, place_of(wind, 42.0).x, place_of(wind, 42.0).y)
+  expect tab.value("Wind speed") == "42"
+  tab.cancel_touch()
+  expect wind_shown(tab) == trawlers_wind and drawn_cloud(tab) == before and tab.is_disabled("Undo")
+  tab.click("Plan")
+  tab.click("Send the plane")
+  for _ in 0..2 {
+    tab.click("Scenario")
+    expect wind_shown(tab) == trawlers_wind
+    tab.reload()
+  }
+}
