@@ -69,6 +69,11 @@ pub fn Pointer.press(self, tab: BrowserTab, place: Point) {
   tab.pointer_down()
 }
 
+pub fn Pointer.move(self, tab: BrowserTab, place: Point) {
+  if self == :finger { return tab.finger_move(screen, place.x, place.y) }
+  tab.point_at(screen, place.x, place.y)
+}
+
 pub fn Pointer.lift(self, tab: BrowserTab) {
   if self == :finger { tab.finger_up() } else { tab.pointer_up() }
 }

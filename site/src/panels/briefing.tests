@@ -1,7 +1,7 @@
 import test_tabs { BoundingBox, BrowserTab, css }
 import vectors { vec2 }
 import ../helpers {
-  Pointer, enter, has_cloud_at, messages, open_chart, open_with_helicopter, saved, screen,
+  Pointer, chart, enter, has_cloud_at, messages, open_chart, open_with_helicopter, saved, screen,
 }
 import ../rules/sea { Point }
 
@@ -113,7 +113,7 @@ test "a finger's drag along a slider, or its tap, is saved as one step" {
   end = place_of(wind, 42.0)
   if each(true, false) {
     Pointer.finger.press(tab, place_of(wind, 18.0))
-    tab.finger_move(screen, end.x, end.y)
+    Pointer.finger.move(tab, end)
     expect drawn_cloud(tab) != before and saved(tab) is none
   } else {
     Pointer.finger.press(tab, end)
@@ -167,7 +167,7 @@ test "a canceled touch puts the wind back at once" {
   before = drawn_cloud(tab)
   wind = bring_into_view(tab, "Wind speed")
   Pointer.finger.press(tab, place_of(wind, 18.0))
-  tab.finger_move(screen, place_of(wind, 42.0).x, place_of(wind, 42.0).y)
+  Pointer.finger.move(tab, place_of(wind, 42.0))
   expect tab.value("Wind speed") == "42"
   tab.cancel_touch()
   expect wind_shown(tab) == trawlers_wind and drawn_cloud(tab) == before and tab.is_disabled("Undo")
@@ -178,4 +178,44 @@ test "a canceled touch puts the wind back at once" {
     expect wind_shown(tab) == trawlers_wind
     tab.reload()
   }
+}
+
+// What may come in the middle of a slide.
+type Interruption = cancel | escape | undo | other_pane | other_tab | second_finger
+
+test "however a slide is interrupted, the scenario that's left on show is the one that's saved" {
+  set_time_limit(120s)
+  (pointer, interruption) = (each(Pointer.all), each(Interruption.all))
+  if pointer == :mouse and interruption == :cancel { return }
+
+  // It may stop where it is, go on, or go back to where it began.
+  last_knots = each(42.0, 30.0, 10.0)
+  tab = open_on_phone()
+  tab.type("Wind speed", "10")
+  wind = bring_into_view(tab, "Wind speed")
+  pointer.press(tab, place_of(wind, 10.0))
+  pointer.move(tab, place_of(wind, 42.0))
+  expect tab.has_text(css(".legend"), "Wind 42 kn")
+  match interruption {
+    :cancel => tab.cancel_touch()
+    :escape => tab.press("escape")
+    :undo => tab.press("ctrl+z")
+    :other_pane => tab.press_in("Log", "enter")
+    :other_tab => open_chart().click("Send the plane")
+    :second_finger => {
+      tab.finger_down(chart, 40.0, 150.0, finger: 2)
+      tab.finger_up(finger: 2)
+    }
+  }
+
+  if interruption != :cancel {
+    if last_knots != 42.0 { pointer.move(tab, place_of(wind, last_knots)) }
+    pointer.lift(tab)
+  }
+
+  if interruption == :other_pane { tab.press_in("Scenario", "enter") }
+  shown = (wind_shown(tab), drawn_cloud(tab))
+  tab.reload()
+  tab.click("Scenario")
+  expect (wind_shown(tab), drawn_cloud(tab)) == shown
 }
