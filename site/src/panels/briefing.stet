@@ -194,6 +194,12 @@ view Slider(label: Str, at: Int, low: Int = 0, high: Int, on.slide: Int, childre
   fn cancel() {
     @landing = none
     @cancels += 1
+    if replace(edit @is_trying, false) { desk.drop_trial() }
+  }
+
+  task drop_when_removed {
+    on_exit(() => if @is_trying { desk.drop_trial() })
+    await until false
   }
 
   <label class="slider">
@@ -209,6 +215,7 @@ view Slider(label: Str, at: Int, low: Int = 0, high: Int, on.slide: Int, childre
       on.pointermove={move(event)}
       on.input={slide(value)}
       on.change={let_go()}
+      on.pointerup={let_go()}
       on.pointercancel={cancel()}
     />
   </label>
