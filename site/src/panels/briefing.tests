@@ -192,6 +192,9 @@ test "however a slide is interrupted, the scenario that's left on show is the on
   last_knots = each(42.0, 30.0, 10.0)
   tab = open_on_phone()
   tab.type("Wind speed", "10")
+
+  // A finger doesn't give a slider the focus, whose loss would end the slide by itself.
+  tab.focus(chart)
   wind = bring_into_view(tab, "Wind speed")
   pointer.press(tab, place_of(wind, 10.0))
   pointer.move(tab, place_of(wind, 42.0))
