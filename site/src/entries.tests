@@ -1,0 +1,74 @@
+import json
+import test_tabs { BrowserTab, css, wait }
+import ./helpers { Pointer, messages, middle_of, open_chart, saved }
+import ./rules/exercise { Exercise }
+import ./rules/samples { alone, plane_box, trawler }
+import ./rules/search_box { SearchBox }
+
+with test_tabs
+
+// `opener` is the button that shows the field.
+data Entry { box: SearchBox, opener: Text, field: Text, typed: Text }
+
+fn spacing(box: SearchBox, typed: Str) -> Entry {
+  Entry { box, opener: "Plane", field: "Spacing (nm)", typed }
+}
+
+fn start_typing(tab: BrowserTab, entry: Entry) {
+  planned = Exercise { scenario: trawler, plan: alone(:plane, entry.box) }
+  tab.store(:local, "exercise", json.encode(planned))
+  tab.reload()
+  tab.click(entry.opener)
+  wait(1s)
+  tab.type(entry.field, entry.typed)
+}
+
+fn outcome_of(tab: BrowserTab) -> (Text?, List<Text>, List<Text>, Bool) {
+  (saved(tab), tab.texts(css("aside")), messages(tab), tab.is_disabled("Redo"))
+}
+
+// Enter may remove or disable the button, and then there's nothing to press.
+fn expect_same_as_enter_first(entry: Entry, buttons: [Str]) {
+  tab = open_chart()
+  tab.resize(1280, 1000)
+  button = each(buttons)
+  start_typing(tab, entry)
+  if tab.count(button) == 0 { return }
+  tab.press("enter")
+  if tab.count(button) == 1 and tab.is_enabled(button) { tab.click(button) }
+  expected = outcome_of(tab)
+  for pointer in Pointer.all {
+    start_typing(tab, entry)
+    pointer.click(tab, middle_of(tab, button))
+    expect (pointer, outcome_of(tab)) == (pointer, expected)
+  }
+}
+
+test "a press just after typing in a card does what it would after Enter" {
+  set_time_limit(120s)
+
+  // These refuse the box, end its refusal, change its figures, and are turned down.
+  entry = each(
+    spacing(plane_box, "0.5"),
+    spacing(plane_box.with_spacing(50), "1"),
+    spacing(plane_box.resized(8.0, 8.0), "2"),
+    spacing(plane_box, "11"),
+  )
+  expect_same_as_enter_first(entry, [
+    "Suggest a box", "Resize", "Recall the plane", "Send the cutter", "Lifeboat", "Mark as empty",
+    "Launch search", "Undo", "Log",
+  ])
+}
+
+test "a press just after typing a case number does what it would after Enter" {
+  set_time_limit(120s)
+  entry = Entry { box: plane_box, opener: "Scenario", field: "Case number", typed: "1110" }
+  expect_same_as_enter_first(entry, ["Lee shore", "Launch search", "Undo", "Plan"])
+}
+
+test "a double click just after typing doesn't press the button that takes the first one's place" {
+  tab = open_chart()
+  start_typing(tab, spacing(plane_box, "1"))
+  tab.double_click("Recall the plane")
+  expect tab.count(css(".box")) == 0
+}
