@@ -3,6 +3,7 @@ import widgets/toasts
 import widgets/tooltips
 import ./chart/chart { Chart }
 import ./desk
+import ./entries
 import ./keys
 import ./panels/sidebar { Sidebar }
 import ./sharing
@@ -12,6 +13,8 @@ task start {
   desk.replay(0.0)
   await sharing.open_link()
 }
+
+task take_entries { await entries.take_before_presses() }
 
 view Page() {
   <div class="app dark" on.keydown={keys.give_order(event)}>
