@@ -8,9 +8,6 @@ live shows_skip = mission.is_under_way and not desk.is_over
 // Whether a press that began now could be meant for Skip.
 var is_too_soon = false
 
-// A press acts when it's let go, but it was aimed when it began.
-var began_too_soon = false
-
 task allow_a_second {
   restart on @shows_skip
 
@@ -22,16 +19,16 @@ task allow_a_second {
   @is_too_soon = @shows_skip
 }
 
-// The element round the buttons calls these, since a press may begin on one and end on another.
-pub fn begin() { @began_too_soon = @is_too_soon }
-
-pub fn end() { @began_too_soon = false }
-
 // A button that can take Skip's place, and ignores a press that was meant for Skip.
 pub view GuardedButton(on.press, children: view(), ...button) {
+  // A press acts when it's let go, but it was aimed when it began.
+  var began_too_soon = false
+
   <button
     aria-disabled={@is_too_soon}
-    on.click={if not @is_too_soon and not @began_too_soon { on.press() }}
+    on.pointerdown={@began_too_soon = @is_too_soon}
+    on.keydown={if not event.repeat { @began_too_soon = @is_too_soon }}
+    on.click={if not replace(edit @began_too_soon, false) and not @is_too_soon { on.press() }}
     ...
   >
     children()

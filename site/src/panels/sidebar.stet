@@ -6,7 +6,6 @@ import ../rules/craft { Craft }
 import ./briefing { Briefing, Story }
 import ./craft_card { CraftCard }
 import ./debrief { Debrief }
-import ./late_press
 import ./outlook { Outlook }
 import ./search_log { SearchLog }
 
@@ -40,12 +39,7 @@ pub view Sidebar() {
         }
       </fieldset>
     </tabs.Panel>
-    <footer
-      tabindex="-1"
-      on.pointerdown={late_press.begin()}
-      on.keydown={if not event.repeat { late_press.begin() }}
-      on.click={late_press.end()}
-    >
+    <footer tabindex="-1">
       if desk.is_over { <Debrief/> } else { <Outlook/> }
     </footer>
   </aside>
