@@ -3,8 +3,8 @@ import widgets/toasts
 import widgets/tooltips
 import ./chart/chart { Chart }
 import ./desk
-import ./entries
 import ./keys
+import ./moved_press
 import ./panels/sidebar { Sidebar }
 import ./sharing
 import ./top_bar { TopBar }
@@ -14,7 +14,7 @@ task start {
   await sharing.open_link()
 }
 
-task take_entries { await entries.take_before_presses() }
+task follow_presses { await moved_press.follow_presses() }
 
 view Page() {
   <div class="app dark" on.keydown={keys.give_order(event)}>

@@ -19,12 +19,13 @@ fn start_typing(tab: BrowserTab, entry: Entry) {
   tab.store(:local, "exercise", json.encode(planned))
   tab.reload()
   tab.click(entry.opener)
+  tab.type("Hour shown", "15")
   wait(1s)
   tab.type(entry.field, entry.typed)
 }
 
 fn outcome_of(tab: BrowserTab) -> (Text?, List<Text>, List<Text>, Bool) {
-  (saved(tab), tab.texts(css("aside")), messages(tab), tab.is_disabled("Redo"))
+  (saved(tab), tab.texts(css("aside, .timeline")), messages(tab), tab.is_disabled("Redo"))
 }
 
 // Enter may remove or disable the button, and then there's nothing to press.
@@ -58,6 +59,18 @@ test "a press just after typing in a card does what it would after Enter" {
     "Suggest a box", "Resize", "Recall the plane", "Send the cutter", "Lifeboat", "Mark as empty",
     "Launch search", "Undo", "Log",
   ])
+}
+
+test "a button that the entry takes away or disables does nothing" {
+  set_time_limit(120s)
+  expect_same_as_enter_first(spacing(plane_box.resized(40.0, 8.0), "0.5"), [
+    "Resize", "Mark as empty",
+  ])
+}
+
+test "a press just after typing something that isn't a number says so, as it would after Enter" {
+  set_time_limit(120s)
+  expect_same_as_enter_first(spacing(plane_box, "wide"), ["Suggest a box", "Send the cutter"])
 }
 
 test "a press just after typing a case number does what it would after Enter" {
