@@ -1,4 +1,4 @@
-import test_tabs { BrowserTab, css, open_tab, wait }
+import test_tabs { BrowserTab, css, open_blank_tab, open_tab, wait }
 import ../helpers {
   chart, drag, enter, has_cloud_at, has_corner_at, is_drawn_at, open_chart, open_plan,
   open_with_helicopter, points_in,
@@ -163,4 +163,32 @@ test "the fifth search looks ahead to hour 42, and the debrief no further than i
   expect tab.texts(readout) == ["Hour 41:45", "Looking ahead"]
   tab.click("Mark as empty")
   expect tab.texts(readout) == ["Hour 42", "Debrief"] and tab.attribute("Hour shown", "max") == "42"
+}
+
+// A phone whose controls are sized for a finger, with the plane's box laid.
+fn open_phone() -> BrowserTab {
+  tab = open_blank_tab()
+  tab.add_touch_screen()
+  tab.set_reduced_motion(true)
+  tab.visit("/")
+  tab.click("Send the plane")
+  tab
+}
+
+test "a finger can look ahead on a small phone, held either way" {
+  set_time_limit(120s)
+  tab = open_phone()
+  for (width, height) in [(640, 360), (568, 320), (667, 375), (320, 568)] {
+    tab.resize(width, height)
+    tab.type("Hour shown", "12")
+    slider = tab.bounding_box("Hour shown")
+    expect slider.width >= 90.0
+
+    // The slider runs to hour 18, and its thumb is 16 pixels wide.
+    hour_pixels = (slider.width - 16.0) / 18.0
+    tab.finger_down("Hour shown", 8.0 + 12.0 * hour_pixels, 10.0)
+    tab.finger_move("Hour shown", 8.0 + 15.0 * hour_pixels, 10.0)
+    tab.finger_up()
+    expect tab.texts(readout) == ["Hour 15", "Looking ahead"]
+  }
 }
