@@ -1,6 +1,6 @@
-import test_tabs { BrowserTab, css, open_blank_tab, open_tab, wait }
+import test_tabs { BoundingBox, BrowserTab, css, open_blank_tab, open_tab, wait }
 import ../helpers {
-  chart, drag, enter, has_cloud_at, has_corner_at, is_drawn_at, open_chart, open_plan,
+  chart, drag, enter, has_cloud_at, has_corner_at, is_drawn_at, messages, open_chart, open_plan,
   open_with_helicopter, points_in,
 }
 import ../rules/samples { alone, with_the_drift }
@@ -190,5 +190,44 @@ test "a finger can look ahead on a small phone, held either way" {
     tab.finger_move("Hour shown", 8.0 + 15.0 * hour_pixels, 10.0)
     tab.finger_up()
     expect tab.texts(readout) == ["Hour 15", "Looking ahead"]
+  }
+}
+
+fn is_inside(part: BoundingBox, whole: BoundingBox) -> Bool {
+  whole.x <= part.x
+    and part.x + part.width <= whole.x + whole.width
+    and whole.y <= part.y
+    and part.y + part.height <= whole.y + whole.height
+}
+
+fn are_apart(boxes: [BoundingBox]) -> Bool {
+  List.filled_by(boxes.size, i => boxes[..i].any(other => other.overlaps(boxes[i]))).count(it => it)
+    == 0
+}
+
+test "on every screen the timeline is usable, its parts are inside it, and nothing lies over it" {
+  set_time_limit(120s)
+  tab = if each(true, false) { open_phone() } else { open_with_helicopter() }
+  (short, is_upright) = (each(320, 360, 375, 414, 568, 801), each(true, false))
+
+  // These leave a toast and one of Stet's own notices showing.
+  enter(tab, "Width (nm)", "61")
+  tab.type("Width (nm)", "wide")
+  tab.type("Hour shown", "15.75")
+  expect tab.texts(readout) == ["Hour 15:45", "Looking ahead"] and messages(tab).size == 2
+
+  // Some of these are on either side of a change of layout.
+  for long in [568, 600, 640, 667, 679, 680, 720, 740, 800, 801, 1000, 1001, 1280] {
+    if long < short { continue }
+    if is_upright { tab.resize(short, long) } else { tab.resize(long, short) }
+    panel = tab.bounding_box(css(".timeline"))
+    parts = tab.bounding_boxes(css(".timeline :is(button, b, span, input)"))
+    controls = tab.bounding_boxes(css(".timeline, .legend, .zoom"))
+    others = tab.bounding_boxes(css(".hint, .toast, #notices [role=alert]"))
+    expect tab.bounding_box("Hour shown").width >= 90.0
+    expect parts.size == 4 and are_apart(parts) and parts.all(part => is_inside(part, panel))
+    expect are_apart(controls) and controls.all(part => is_inside(part, tab.bounding_box(chart)))
+    expect others.size == 3 and not others.any(other => other.overlaps(panel))
+    expect not tab.overflows_horizontally(css("html, aside, .timeline p, .legend"))
   }
 }
