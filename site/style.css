@@ -35,3 +35,8 @@
 @media (max-width: 800px) {
   .toasts { --toasts-inset: 60px 8px auto 8px }
 }
+
+/* Stet's own notices are at the foot of the window, where they would cover the timeline. */
+@media (max-width: 1100px) and (orientation: landscape), (800px < width <= 1100px) {
+  #notices { bottom: 90px }
+}

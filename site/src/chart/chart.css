@@ -21,16 +21,32 @@
   stroke-linejoin: round;
 }
 
-.zoom {
+/* One grid holds these, so that none can lie over another. The chart gets the presses between them. */
+.controls {
   position: absolute;
-  right: 12px;
-  bottom: 96px;
+  inset: auto 12px 12px;
+  display: grid;
+  grid-template: "timeline zoom" "timeline legend" / minmax(142px, 1fr) auto;
+  align-items: end;
+  gap: 6px;
+  pointer-events: none;
+}
+
+.zoom {
+  grid-area: zoom;
+  justify-self: end;
   display: grid;
   border: 1px solid var(--border);
   border-radius: var(--radius);
   background: var(--glass);
+  pointer-events: auto;
 }
 
 @container (max-width: 600px) {
-  .zoom { right: 6px; bottom: 62px }
+  .controls { inset: auto 6px 6px }
+}
+
+/* There's no room here for the legend beside the timeline. */
+@container (width < 320px) {
+  .controls { grid-template: "legend zoom" "timeline timeline" / minmax(0, 1fr) auto }
 }

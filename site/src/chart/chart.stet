@@ -55,9 +55,11 @@ pub view Chart() {
       if desk.is_over { <mission_layer.RealRaft/> }
     </svg>
     <Hint/>
-    <ZoomButtons/>
-    <Legend/>
-    <Timeline/>
+    <div class="controls">
+      <ZoomButtons/>
+      <Legend/>
+      <Timeline/>
+    </div>
   </section>
 }
 

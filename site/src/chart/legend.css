@@ -1,7 +1,6 @@
 .legend {
-  position: absolute;
-  right: 12px;
-  bottom: 12px;
+  grid-area: legend;
+  justify-self: start;
   display: grid;
   gap: 3px;
   margin: 0;
@@ -12,7 +11,6 @@
   color: var(--chart-ink);
   font-size: 12px;
   font-variant-numeric: tabular-nums;
-  pointer-events: none;
 }
 
 li { display: flex; align-items: center; gap: 5px; margin: 0 }
@@ -23,6 +21,6 @@ i { width: 11px; height: 11px; margin-left: 2px; border-radius: 2px }
 .holds-95 { background: var(--outer-shade); opacity: 0.3 }
 
 @container (max-width: 600px) {
-  .legend { right: 6px; bottom: 6px; width: 160px; padding: 6px; font-size: 11px; white-space: nowrap }
+  .legend { padding: 6px; font-size: 11px }
   .shades { display: none }
 }

@@ -1,7 +1,5 @@
 .timeline {
-  position: absolute;
-  bottom: 12px;
-  left: 12px;
+  grid-area: timeline;
   display: grid;
   grid-template-columns: auto minmax(0, 1fr);
   align-items: center;
@@ -11,11 +9,21 @@
   border: 1px solid var(--border);
   border-radius: var(--radius);
   background: var(--glass);
+  pointer-events: auto;
 }
 
 .timeline :global(button) { grid-row: span 2 }
 
-p { display: flex; justify-content: space-between; margin: 0; font-size: 13px; font-variant-numeric: tabular-nums }
+p {
+  display: flex;
+  flex-wrap: wrap;
+  justify-content: space-between;
+  gap: 0 6px;
+  margin: 0;
+  font-size: 13px;
+  font-variant-numeric: tabular-nums;
+}
+
 span { color: var(--chart-ink) }
 input { position: relative; display: block; width: 100%; height: 20px; min-height: 0; margin: 0 }
 
@@ -23,6 +31,6 @@ input { position: relative; display: block; width: 100%; height: 20px; min-heigh
 .search-hour { position: absolute; top: 4px; bottom: 4px; width: 2px; translate: -1px; background: var(--chart-ink) }
 
 @container (max-width: 600px) {
-  .timeline { bottom: 6px; left: 6px; gap: 0; width: calc(100% - 178px); padding: 5px 6px 5px 0 }
+  .timeline { gap: 0; width: auto; padding: 5px 6px 5px 0 }
   p { font-size: 11px; white-space: nowrap }
 }

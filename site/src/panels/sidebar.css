@@ -1,4 +1,10 @@
-aside { display: flex; flex-direction: column; width: 400px; border-left: 1px solid var(--border) }
+/* On a small phone that's held sideways, it gives up a little of its width to the chart. */
+aside {
+  display: flex;
+  flex-direction: column;
+  width: clamp(360px, 100vw - 320px, 400px);
+  border-left: 1px solid var(--border);
+}
 
 .tabs { flex: none; margin: 0; padding: 0 16px }
 
