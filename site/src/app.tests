@@ -1,5 +1,5 @@
 import test_tabs { css }
-import ./helpers { open_chart, open_with_helicopter, points_in }
+import ./helpers { open_chart, open_with_helicopter, points_in, readout }
 
 with test_tabs
 
@@ -10,6 +10,18 @@ test "the hint follows the trainee through a first search" {
   expect tab.has_text(css(".hint"), "Drag the box")
   tab.click("Mark as empty")
   expect tab.has_text(css(".hint"), "Plan the next search")
+}
+
+test "a first search by the helicopter's suggested box has the same chance in the plan and the log" {
+  tab = open_chart()
+  tab.click("Send the helicopter")
+  expect tab.texts(css("#chance")) == ["9.7%"]
+  tab.click("Suggest a box")
+  expect tab.texts(css("#chance")) == ["30.4%"]
+  tab.click("Mark as empty")
+  expect tab.texts(readout) == ["Hour 18", "Search 2 of 5"]
+  tab.click("Log")
+  expect tab.texts(css("tbody td")) == ["1", "12", "140", "30.4%", "30.4%"]
 }
 
 test "the page fits a phone, and the chart's controls don't cover each other" {

@@ -9,6 +9,9 @@ import ./rules/sea { Point }
 
 pub const chart = css("#chart")
 
+// The timeline's hour, and its label.
+pub const readout = css(".timeline p > *")
+
 // The page as it is for someone who asks for no animation, so that there's nothing to wait for.
 pub fn open_chart(address: Str = "/") -> BrowserTab {
   tab = open_blank_tab()

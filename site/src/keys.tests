@@ -1,7 +1,9 @@
 import test_tabs { css, role }
 import ./helpers {
-  begin_drag, chart, has_corner_at, open_chart, open_with_helicopter, pixel_of, point_at,
+  begin_drag, chart, has_corner_at, messages, open_chart, open_plan, open_with_helicopter, pixel_of,
+  point_at,
 }
+import ./rules/samples { alone, plane_box }
 
 with test_tabs
 
@@ -23,6 +25,15 @@ test "a box can be laid, shaped and recalled with the keyboard alone" {
   expect tab.value("Heading (°)") == "355"
   tab.press("ctrl+shift+z")
   expect tab.count(css(".box")) == 0
+}
+
+test "the keys stop quietly at a side's limits, and turn a box through north" {
+  tab = open_plan(alone(:plane, plane_box.reshaped(plane_box.center(), 59.8, 1.2, 357)))
+  tab.click("Plane")
+  for key in ["shift+up", "shift+left", "e"] { tab.press_in(chart, key) }
+  expect ["Length (nm)", "Width (nm)", "Heading (°)"].map(field => tab.value(field))
+    == ["60", "1", "2"]
+  expect messages(tab).is_empty()
 }
 
 test "Escape ends a drag, though the pointer goes on moving" {

@@ -1,13 +1,11 @@
 import test_tabs { BoundingBox, BrowserTab, css, open_blank_tab, open_tab, wait }
 import ../helpers {
   chart, drag, enter, has_cloud_at, has_corner_at, is_drawn_at, messages, open_chart, open_plan,
-  open_with_helicopter, points_in,
+  open_with_helicopter, pixel_of, points_in, readout,
 }
-import ../rules/samples { alone, with_the_drift }
+import ../rules/samples { alone, plane_box, with_the_drift }
 
 with test_tabs
-
-const readout = css(".timeline p > *")
 
 test "the page opens by drifting the cloud from the last position" {
   tab = open_tab("/")
@@ -163,6 +161,82 @@ test "the fifth search looks ahead to hour 42, and the debrief no further than i
   expect tab.texts(readout) == ["Hour 41:45", "Looking ahead"]
   tab.click("Mark as empty")
   expect tab.texts(readout) == ["Hour 42", "Debrief"] and tab.attribute("Hour shown", "max") == "42"
+}
+
+test "a look back outlasts a zoom and a pan, and ends at the search's hour on a tap or a selection" {
+  tab = open_plan(alone(:plane, plane_box))
+  for hour in ["15", "5"] { tab.type("Hour shown", hour) }
+  expect tab.texts(readout) == ["Hour 5", "Looking back"]
+  tab.click("Zoom in")
+  expect tab.texts(readout) == ["Hour 5", "Looking back"]
+  before = pixel_of(tab, 0.0, 0.0)
+  drag(tab, (-8.0, 0.0), (-5.0, 2.0))
+  expect pixel_of(tab, 0.0, 0.0) != before and tab.texts(readout) == ["Hour 5", "Looking back"]
+  drag(tab, (-8.0, 0.0), (-8.0, 0.0))
+  expect tab.texts(readout) == ["Hour 12", "Search 1 of 5"]
+
+  tab.type("Hour shown", "5")
+  expect tab.texts(readout) == ["Hour 5", "Looking back"]
+  tab.click("Plane")
+  expect tab.texts(readout) == ["Hour 12", "Search 1 of 5"]
+}
+
+fn open_plane_animated() -> BrowserTab {
+  tab = open_plan(alone(:plane, plane_box))
+  tab.set_reduced_motion(false)
+  tab.set_frame_rate(4)
+  tab
+}
+
+test "a search that's marked as empty during a look ahead drifts on from there" {
+  tab = open_plane_animated()
+  tab.type("Hour shown", "15")
+  tab.click("Mark as empty")
+  expect tab.texts(readout) == ["Hour 15", "Drifting on"]
+  wait(4s)
+  expect tab.texts(readout) == ["Hour 18", "Search 2 of 5"]
+}
+
+test "the drift is played from a look back, and a launch goes on behind one" {
+  set_time_limit(120s)
+  tab = open_plane_animated()
+  tab.type("Hour shown", "5")
+  tab.click("Play the drift")
+  expect tab.texts(readout) == ["Hour 5", "Looking back"]
+  wait(4s)
+  expect tab.texts(readout) == ["Hour 12", "Search 1 of 5"]
+
+  tab.click("Launch search")
+  wait(1s)
+  tab.type("Hour shown", "5")
+  time_out = tab.texts(css(".actions .primary"))
+  wait(1s)
+  expect tab.texts(readout) == ["Hour 5", "Looking back"] and tab.is_visible("Skip to the result")
+  expect tab.texts(css(".actions .primary")) != time_out
+  wait(8s)
+  expect tab.texts(readout) == ["Hour 18", "Search 2 of 5"]
+}
+
+test "a replay during a launch runs to the search's hour, and then the launch is followed again" {
+  tab = open_plane_animated()
+  tab.click("Launch search")
+  wait(1s)
+  tab.type("Hour shown", "11")
+  tab.click("Play the drift")
+  wait(2s)
+  expect tab.texts(readout)[0].starts_with("Hour 11:") and tab.is_visible("Looking back")
+  wait(500ms)
+  expect tab.texts(readout)[0].starts_with("Hour 13:") and tab.is_visible("Search 1 of 5")
+}
+
+test "playing the drift while it's drifting on goes on from where it has got to" {
+  tab = open_drifting_on()
+  wait(2s)
+  reached = tab.texts(readout)[0]
+  tab.click("Play the drift")
+  expect reached != "Hour 12" and tab.texts(readout) == [reached, "Drifting on"]
+  wait(3s)
+  expect tab.texts(readout) == ["Hour 18", "Search 2 of 5"]
 }
 
 // A phone whose controls are sized for a finger, with the plane's box laid.

@@ -131,6 +131,21 @@ const sliders: List<Text> = [
   "Current speed", "Wind from", "Wind speed", "Wind shift",
 ]
 
+test "each slider reaches both ends of its range, and is there after a reload" {
+  set_time_limit(120s)
+  (key_name, readings) = each(
+    ("home", "30 W, 30 S, ±1 nm, 2 h, 000°, 0.0 kn, 000°, 0 kn, backs 6°/h"),
+    ("end", "30 E, 12 N, ±10 nm, 24 h, 359°, 2.5 kn, 359°, 45 kn, veers 6°/h"),
+  )
+  tab = open_chart()
+  tab.click("Scenario")
+  for slider in sliders { tab.press_in(slider, key_name) }
+  expect tab.texts(css(".slider b")).join(", ") == readings
+  tab.reload()
+  tab.click("Scenario")
+  expect tab.texts(css(".slider b")).join(", ") == readings
+}
+
 // All that a slider could change: the sliders, the chart, the hour shown, Undo and the save.
 fn state_of(tab: BrowserTab) -> (List<Text>, Text?, Bool, Text?) {
   (

@@ -1,5 +1,8 @@
 import test_tabs { css }
-import ../helpers { open_chart, drag, enter, open_with_helicopter, percent_in, points_in }
+import ../helpers {
+  enter, open_chart, open_plan, open_with_helicopter, percent_in, points_in, readout,
+}
+import ../rules/samples { alone, plane_box, with_the_drift }
 
 with test_tabs
 
@@ -50,4 +53,33 @@ test "five empty searches end the exercise, and it can be tried again" {
   expect percent_in(tab, ".debrief b") == percent_in(tab, "tbody tr:last-child td:last-child")
   tab.click("Try this scenario again")
   expect tab.is_visible("Send the plane") and tab.count(css(".dots")) == 1
+}
+
+test "after case 9999, a new raft is hidden in case 1" {
+  tab = open_chart()
+  tab.click("Scenario")
+  enter(tab, "Case number", "9999")
+  tab.click("Plan")
+  for _ in 0..5 {
+    tab.click("Send the plane")
+    tab.click("Mark as empty")
+  }
+
+  tab.click("Hide a new raft")
+  tab.click("Scenario")
+  expect tab.value("Case number") == "1" and tab.texts(css("hgroup h2")) == ["Overdue trawler"]
+  expect tab.texts(readout) == ["Hour 12", "Search 1 of 5"]
+}
+
+test "a craft whose order is refused stays out of the search, the log and the searched outlines" {
+  var plan = alone(:plane, plane_box.with_spacing(50))
+  plan[:cutter] = with_the_drift.with_spacing(400)
+  tab = open_plan(plan)
+  expect tab.count(css(".box.refused.plane")) == 1 and tab.texts(css("#chance")) == ["17.5%"]
+  tab.type("Hour shown", "13")
+  expect tab.count(css(".under-way")) == 1 and tab.count(css(".under-way.cutter")) == 1
+  tab.click("Mark as empty")
+  tab.click("Log")
+  expect tab.texts(css("tbody td")) == ["1", "12", "176", "17.5%", "17.5%"]
+  expect tab.count(css(".searched")) == 1
 }
