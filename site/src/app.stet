@@ -2,7 +2,7 @@ import widgets/dialog
 import widgets/toasts
 import widgets/tooltips
 import ./chart/chart { Chart }
-import ./desk
+import ./clock
 import ./keys
 import ./moved_press
 import ./panels/sidebar { Sidebar }
@@ -10,7 +10,7 @@ import ./sharing
 import ./top_bar { TopBar }
 
 task start {
-  desk.replay(0.0)
+  clock.replay_from_start()
   await sharing.open_link()
 }
 

@@ -1,7 +1,7 @@
 // The exercise that's on the trainee's desk, all that follows from it, and the ways to change it.
 import storage
 import extra/undo
-import ./playback
+import ./clock
 import ./rules/advice
 import ./rules/cloud
 import ./rules/craft { Craft }
@@ -58,39 +58,16 @@ pub live minutes_to_find = if @is_over {
   none
 }
 
-// The latest time that the chart has reached, from which it may be looking back.
-live minutes_on = if @is_over { @minutes_to_find else 0.0 } else { playback.minutes_on }
-pub live latest_hours = F64(@hour) + @minutes_on / 60.0
-
-// The cloud as it's drawn, which may be at an earlier hour, before some of the searches.
-pub live shown_hours = playback.hours else @latest_hours
-pub live shown_minutes_out = (@shown_hours - F64(@hour)) * 60.0
-pub live shows_plan = @shown_minutes_out >= 0.0
-pub live shown_searches = min(@empty_searches.size, exercise.searches_due(@scenario, @shown_hours))
-pub live shown_dots = exercise.dots_at(@clouds[@shown_searches], @wakes, @shown_hours)
-
-// A look ahead outlasts any change to the boxes, but not one of search or exercise, from any tab.
-task stop_looking_ahead {
-  restart on @scenario, @empty_searches, @is_over
-
-  playback.move_on_to(0.0)
-}
-
-pub fn replay(from_hours: F64) {
-  playback.move_on_to(0.0)
-  playback.play(from_hours, @latest_hours)
-}
-
 pub fn select(craft: Craft?) {
   @selected = craft
-  playback.rest_at(none)
+  clock.end_look_back_or_drift()
 }
 
 // Every change ends here.
 fn save(take next: Exercise) {
   @saved.set(next)
   @trial = none
-  playback.rest_at(none)
+  clock.end_look_back_or_drift()
 }
 
 // Makes a change that can be undone.
@@ -113,7 +90,7 @@ pub fn step_forward() {
 fn follow_other_tab() {
   @history.clear()
   @trial = none
-  playback.rest_at(none)
+  clock.end_look_back_or_drift()
 }
 
 pub fn keep_trial() { keep(@current) }
@@ -141,7 +118,7 @@ pub fn recall(craft: Craft) { keep(@kept.with_box(craft, none)) }
 
 pub fn try_scenario(changed: Scenario) {
   @trial = @kept.with_scenario(changed)
-  playback.rest_at(none)
+  clock.end_look_back_or_drift()
 }
 
 pub fn set_scenario(changed: Scenario) {
@@ -151,17 +128,16 @@ pub fn set_scenario(changed: Scenario) {
 
 pub fn mark_empty() {
   // The cloud drifts on from where it has got to.
-  reached = @latest_hours
+  reached = clock.reached_hours
   var next = @current
   next.mark_empty()
   keep(next)
-  playback.move_on_to(0.0)
-  playback.drift_on(reached, @latest_hours)
+  clock.drift_on(reached)
 }
 
 pub fn mark_found(finder: Craft) { keep(Exercise { ..@kept, stage: :found(finder) }) }
 
 pub fn begin(chosen: Scenario) {
   keep(Exercise { scenario: chosen })
-  replay(0.0)
+  clock.replay_from_start()
 }

@@ -1,4 +1,5 @@
 // The search boxes, with the route that each craft would take.
+import ../clock
 import ../desk
 import ../rules/craft { Craft }
 import ../rules/plan
@@ -16,7 +17,7 @@ pub view Boxes() {
 
 // The outlines of the searches that found nothing, each on a dark line to stand out from the cloud.
 pub view Searched() {
-  for i, search in desk.empty_searches[..desk.shown_searches] key i {
+  for i, search in desk.empty_searches[..clock.shown_searches] key i {
     for sortie in plan.sorties(search) key sortie.craft {
       outline = paths.polygon(sortie.box.corners())
       <path class="casing" d={outline}/>

@@ -1,6 +1,7 @@
 // Which part of the sea the chart shows.
 import vectors { vec2 }
 import extra/gestures { Motion, Placement }
+import ../clock
 import ../desk
 import ../rules/bounds { Bounds }
 import ../rules/craft { Craft }
@@ -27,7 +28,7 @@ var framing = Framing.automatic
 pub var size = vec2(900.0, 700.0)
 
 // The view waits for the cloud at the first search, and from then on it drifts along with it.
-live framed_hours = max(desk.shown_hours, F64(desk.scenario.hours_adrift))
+live framed_hours = max(clock.shown_hours, F64(desk.scenario.hours_adrift))
 live cloud_points = desk.wakes.map(wake => wake.at(@framed_hours))
 
 live all_points =

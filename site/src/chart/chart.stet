@@ -2,6 +2,7 @@
 import browser
 import icons
 import extra/gestures
+import ../clock
 import ../desk
 import ../icon_button { IconButton }
 import ../keys
@@ -45,12 +46,14 @@ pub view Chart() {
       <g transform={camera.transform}>
         <cloud_layer.Dots/>
         <box_layer.Searched/>
-        if desk.shows_plan { <box_layer.Boxes/> }
+        if clock.shows_plan { <box_layer.Boxes/> }
       </g>
       <backdrop.Bases/>
       <cloud_layer.LastPosition/>
-      if desk.shows_plan { <box_layer.Starts/> }
-      if desk.shown_minutes_out > 0.0 { <mission_layer.UnderWay minutes={desk.shown_minutes_out}/> }
+      if clock.shows_plan { <box_layer.Starts/> }
+      if clock.shown_minutes_out > 0.0 {
+        <mission_layer.UnderWay minutes={clock.shown_minutes_out}/>
+      }
       if handles.are_shown { <Handles/> }
       if desk.is_over { <mission_layer.RealRaft/> }
     </svg>

@@ -1,4 +1,5 @@
 // The cloud, and the last position that it drifted from.
+import ../clock
 import ../desk
 import ../rules/cloud { Dot, Spot, Sweep }
 import ../rules/density { Density }
@@ -9,10 +10,10 @@ import ./paths
 pub const shaded_percents = [50, 80, 95]
 
 pub view Shading() {
-  live smooth = Density(desk.shown_dots)
+  live smooth = Density(clock.shown_dots)
 
   for percent in shaded_percents.reversed() {
-    tiles = @smooth.likeliest(F64(percent) / 100.0, desk.shown_dots)
+    tiles = @smooth.likeliest(F64(percent) / 100.0, clock.shown_dots)
     <path class="shading holds-{percent}" d={tiles.map(tile => paths.polygon(tile)).join("")}/>
   }
 }
@@ -47,8 +48,8 @@ fn selected_sweep() -> Sweep? {
 }
 
 pub view Dots() {
-  live all = marks(desk.shown_dots)
-  live sweep = if desk.shows_plan { selected_sweep() } else { none }
+  live all = marks(clock.shown_dots)
+  live sweep = if clock.shows_plan { selected_sweep() } else { none }
   live drawn = joined(@all, desk.spots, @sweep)
 
   <g

@@ -1,5 +1,6 @@
 // The handles of the selected box, and the badge on each box. They keep their size at any zoom.
 import icons { Icon }
+import ../clock
 import ../desk
 import ../mission
 import ../rules/craft { Craft }
@@ -13,7 +14,7 @@ import ./paths
 
 const knob_gap_pixels = 30.0
 
-pub live are_shown = desk.shows_plan and not desk.is_over and not mission.is_under_way
+pub live are_shown = clock.shows_plan and not desk.is_over and not mission.is_under_way
 
 fn knob_of(box: SearchBox) -> Point {
   box.point_at(box.length / 2.0 + knob_gap_pixels / camera.place.scale, 0.0)

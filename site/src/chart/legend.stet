@@ -1,12 +1,13 @@
 // The key to the chart: the weather, and what the cloud's shading means.
 import icons { Icon }
+import ../clock
 import ../desk
 import ../words
 import ./cloud_layer { shaded_percents }
 
 pub view Legend() {
   live scenario = desk.scenario
-  live wind_from = @scenario.wind_from_after(desk.shown_hours).round().to_int_clamped()
+  live wind_from = @scenario.wind_from_after(clock.shown_hours).round().to_int_clamped()
 
   <ul class="legend">
     <li>

@@ -1,5 +1,6 @@
 // The craft where they are or would be in their search, and the real raft once the exercise is
 // over.
+import ../clock
 import ../desk
 import ../rules/plan
 import ./backdrop
@@ -22,8 +23,8 @@ pub view UnderWay(minutes: F64) {
 }
 
 pub view RealRaft() {
-  live wake = List.filled_by(desk.latest_hours.ceil().to_int_clamped() + 1, hour => {
-    camera.to_screen(desk.real_wake.at(min(F64(hour), desk.shown_hours)))
+  live wake = List.filled_by(clock.resting_hours.ceil().to_int_clamped() + 1, hour => {
+    camera.to_screen(desk.real_wake.at(min(F64(hour), clock.shown_hours)))
   })
 
   <path class="wake" d={paths.line(@wake)}/>

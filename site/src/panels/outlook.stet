@@ -1,7 +1,7 @@
 // The whole plan's chance, and the buttons that carry it out.
+import ../clock
 import ../desk
 import ../mission
-import ../playback
 import ../words
 import ./late_press { GuardedButton }
 
@@ -42,8 +42,8 @@ view Actions() {
       disabled={desk.sweeps.is_empty() or mission.is_under_way}
       on.click={mission.launch()}
     >
-      if mission.is_under_way {
-        "Out for {words.duration(playback.minutes_on.to_int_clamped())}"
+      if clock.launch_minutes is some(minutes) {
+        "Out for {words.duration(minutes.to_int_clamped())}"
       } else {
         "Launch search"
       }
