@@ -3,6 +3,8 @@ import widgets/toasts
 import ../controls/slider { Slider }
 import ../desk
 import ../rules/scenario { Scenario, Seed, Visibility, seed_refusal }
+import ../rules/sea
+import ../rules/span { Span }
 import ../words
 
 pub view ScenarioFields(is_locked: Bool) {
@@ -18,8 +20,7 @@ pub view ScenarioFields(is_locked: Bool) {
 view ScenarioSlider(
   label: Str,
   at: Int,
-  low: Int,
-  high: Int,
+  span: Span,
   moved_to: fn(Int) -> Scenario,
   children: view(),
 ) {
@@ -38,8 +39,8 @@ view ScenarioSlider(
   <Slider
     label={label}
     at={at}
-    low={low}
-    high={high}
+    low={span.low}
+    high={span.high}
     on.slide={try_value(value)}
     on.release={if replace(edit @is_trying, false) { desk.keep_trial() }}
     on.cancel={if replace(edit @is_trying, false) { desk.drop_trial() }}
@@ -53,8 +54,7 @@ view PositionFields(given: Scenario) {
   <ScenarioSlider
     label="East or west"
     at={given.east}
-    low={-30}
-    high={30}
+    span={scenario.east_span}
     moved_to={value => Scenario { ..given, east: value }}
   >
     {words.easting(given.east)}
@@ -62,8 +62,7 @@ view PositionFields(given: Scenario) {
   <ScenarioSlider
     label="North or south"
     at={given.north}
-    low={-30}
-    high={12}
+    span={scenario.north_span}
     moved_to={value => Scenario { ..given, north: value }}
   >
     {words.northing(given.north)}
@@ -71,8 +70,7 @@ view PositionFields(given: Scenario) {
   <ScenarioSlider
     label="Likely error"
     at={given.position_error}
-    low={1}
-    high={10}
+    span={scenario.error_span}
     moved_to={value => Scenario { ..given, position_error: value }}
   >
     "±{given.position_error} nm"
@@ -80,8 +78,7 @@ view PositionFields(given: Scenario) {
   <ScenarioSlider
     label="Time adrift"
     at={given.hours_adrift}
-    low={2}
-    high={24}
+    span={scenario.adrift_span}
     moved_to={value => Scenario { ..given, hours_adrift: value }}
   >
     "{given.hours_adrift} h"
@@ -93,8 +90,7 @@ view WeatherFields(given: Scenario) {
   <ScenarioSlider
     label="Current toward"
     at={given.current_toward}
-    low={0}
-    high={359}
+    span={sea.bearing_span}
     moved_to={value => Scenario { ..given, current_toward: value }}
   >
     {words.bearing(given.current_toward)}
@@ -102,8 +98,7 @@ view WeatherFields(given: Scenario) {
   <ScenarioSlider
     label="Current speed"
     at={given.current_tenths}
-    low={0}
-    high={25}
+    span={scenario.current_span}
     moved_to={value => Scenario { ..given, current_tenths: value }}
   >
     "{given.current_knots().to_fixed(1)} kn"
@@ -111,8 +106,7 @@ view WeatherFields(given: Scenario) {
   <ScenarioSlider
     label="Wind from"
     at={given.wind_from}
-    low={0}
-    high={359}
+    span={sea.bearing_span}
     moved_to={value => Scenario { ..given, wind_from: value }}
   >
     {words.bearing(given.wind_from)}
@@ -120,8 +114,7 @@ view WeatherFields(given: Scenario) {
   <ScenarioSlider
     label="Wind speed"
     at={given.wind_knots}
-    low={0}
-    high={45}
+    span={scenario.wind_span}
     moved_to={value => Scenario { ..given, wind_knots: value }}
   >
     "{given.wind_knots} kn"
@@ -129,8 +122,7 @@ view WeatherFields(given: Scenario) {
   <ScenarioSlider
     label="Wind shift"
     at={given.wind_veer}
-    low={-6}
-    high={6}
+    span={scenario.veer_span}
     moved_to={value => Scenario { ..given, wind_veer: value }}
   >
     {words.wind_shift(given.wind_veer)}
@@ -146,7 +138,10 @@ view OtherFields(given: Scenario) {
 
   <label class="new-row">
     "Visibility"
-    <select value={given.visibility} on.change={desk.set_scenario(Scenario { ..given, visibility: value })}>
+    <select
+      value={given.visibility}
+      on.change={desk.set_scenario(Scenario { ..given, visibility: value })}
+    >
       for choice in Visibility.all { <option value={choice.name}>{choice.label}</option> }
     </select>
   </label>

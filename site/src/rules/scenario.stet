@@ -2,16 +2,25 @@
 import json { Json }
 import vectors { vec2 }
 import ./sea { Bearing, Point }
+import ./span { Span }
 
 // These two ranges keep the last position in deep water.
-pub type MilesEast = Int where -30 <= it <= 30
-pub type MilesNorth = Int where -30 <= it <= 12
+pub const east_span = Span { low: -30, high: 30 }
+pub const north_span = Span { low: -30, high: 12 }
 
-pub type PositionError = Int where 1 <= it <= 10
-pub type HoursAdrift = Int where 2 <= it <= 24
-pub type WindKnots = Int where 0 <= it <= 45
-pub type Veer = Int where -6 <= it <= 6
-pub type CurrentTenths = Int where 0 <= it <= 25
+pub const error_span = Span { low: 1, high: 10 }
+pub const adrift_span = Span { low: 2, high: 24 }
+pub const wind_span = Span { low: 0, high: 45 }
+pub const veer_span = Span { low: -6, high: 6 }
+pub const current_span = Span { low: 0, high: 25 }
+
+pub type MilesEast = Int where east_span.low <= it <= east_span.high
+pub type MilesNorth = Int where north_span.low <= it <= north_span.high
+pub type PositionError = Int where error_span.low <= it <= error_span.high
+pub type HoursAdrift = Int where adrift_span.low <= it <= adrift_span.high
+pub type WindKnots = Int where wind_span.low <= it <= wind_span.high
+pub type Veer = Int where veer_span.low <= it <= veer_span.high
+pub type CurrentTenths = Int where current_span.low <= it <= current_span.high
 pub type Seed = Int where 1 <= it <= 9999
 pub const seed_refusal = "Give a number from 1 to 9999."
 

@@ -1,11 +1,13 @@
 // The invented waters that every exercise takes place in: a wide bight that's open to the south.
 import vectors { Vec2, vec2 }
+import ./span { Span }
 
 // Nautical miles east and north of the chart's origin. The sea is taken to be flat.
 pub type Point = Vec2<F64>
 
 // A compass bearing in whole degrees, clockwise from north.
-pub type Bearing = Int where 0 <= it <= 359
+pub type Bearing = Int where bearing_span.low <= it <= bearing_span.high
+pub const bearing_span = Span { low: 0, high: 359 }
 pub const bearing_refusal = "Give a bearing from 0 to 359."
 
 // One mile along a compass bearing.
