@@ -3,8 +3,8 @@ import widgets/toasts
 import widgets/tooltips
 import ./chart/chart { Chart }
 import ./clock
+import ./controls/moved_press
 import ./keys
-import ./moved_press
 import ./panels/sidebar { Sidebar }
 import ./sharing
 import ./top_bar { TopBar }

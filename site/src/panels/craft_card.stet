@@ -2,6 +2,7 @@
 import icons { Icon }
 import widgets/toasts
 import ../chart/backdrop
+import ../controls/entry { refuse }
 import ../desk
 import ../icon_button { IconButton }
 import ../keys
@@ -97,9 +98,6 @@ view Standing(craft: Craft, status: Status) {
   }
 }
 
-fn refuse(field: Str, refusal: Str) { toasts.show("{field}: {refusal}", kind: :warning) }
-
-// The fields hold plain numbers, since one whose type has a range only says "This isn't valid."
 view BoxFields(craft: Craft, box: SearchBox) {
   fn reshape(length: F64, width: F64, heading: Int) {
     if Side.of(length) is none { return refuse("Length (nm)", side_refusal) }

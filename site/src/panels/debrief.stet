@@ -1,7 +1,7 @@
 // How the exercise ended.
+import ../controls/late_press { GuardedButton }
 import ../desk
 import ../words
-import ./late_press { GuardedButton }
 
 pub view Debrief() {
   live chance = desk.log.last()?.chance_so_far else 0

@@ -1,9 +1,9 @@
 // The whole plan's chance, and the buttons that carry it out.
 import ../clock
+import ../controls/late_press { GuardedButton }
 import ../desk
 import ../mission
 import ../words
-import ./late_press { GuardedButton }
 
 pub view Outlook() {
   <div class="outlook">

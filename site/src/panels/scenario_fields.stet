@@ -1,5 +1,5 @@
 // The sliders and fields for inventing a scenario.
-import widgets/toasts
+import ../controls/entry { refuse }
 import ../controls/slider { Slider }
 import ../desk
 import ../rules/scenario { Scenario, Seed, Visibility, seed_refusal }
@@ -130,9 +130,8 @@ view WeatherFields(given: Scenario) {
 }
 
 view OtherFields(given: Scenario) {
-  // The field holds a plain number, since one whose type has a range only says "This isn't valid."
   fn renumber(typed: Int) {
-    seed = Seed.of(typed) else return toasts.show("Case number: {seed_refusal}", kind: :warning)
+    seed = Seed.of(typed) else return refuse("Case number", seed_refusal)
     desk.set_scenario(Scenario { ..given, seed })
   }
 

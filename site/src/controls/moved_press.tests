@@ -1,9 +1,9 @@
 import json
 import test_tabs { BrowserTab, css, wait }
-import ./helpers { Pointer, messages, middle_of, open_chart, saved }
-import ./rules/exercise { Exercise }
-import ./rules/samples { alone, plane_box, trawler }
-import ./rules/search_box { SearchBox }
+import ../helpers { Pointer, messages, middle_of, open_chart, saved }
+import ../rules/exercise { Exercise }
+import ../rules/samples { alone, plane_box, trawler }
+import ../rules/search_box { SearchBox }
 
 with test_tabs
 
