@@ -3,7 +3,7 @@ import test_tabs { css, wait }
 import vectors { vec2 }
 import ./helpers {
   begin_drag, drag, enter, has_cloud_at, has_corner_at, is_drawn_at, open_chart, open_saved,
-  open_with_helicopter, point_at, points_in,
+  open_with_helicopter, point_at, points_in, readout, saved,
 }
 import ./rules/exercise { Exercise }
 
@@ -70,7 +70,7 @@ test "the page works when storage is full" {
 
 test "a saved box that breaks the limits isn't used" {
   tab = open_with_helicopter()
-  text = tab.stored(:local, "exercise") else panic("nothing was saved")
+  text = saved(tab) else panic("nothing was saved")
   tab.store(:local, "exercise", text.replace(`"width":8`, `"width":0`))
   tab.reload()
   expect tab.count(css(".box")) == 0 and has_cloud_at(tab, 8.5, 3.4)
@@ -111,7 +111,7 @@ test "a saved find that passes wouldn't give stands at its search's hour, with n
   )
   expect tab.is_visible("The helicopter found the raft")
     and tab.count(css(".sighted, .under-way")) == 0
-  expect tab.texts(css(".timeline p > *")) == ["Hour 12", "Debrief"] and has_cloud_at(tab, 8.3, 3.5)
+  expect tab.texts(readout) == ["Hour 12", "Debrief"] and has_cloud_at(tab, 8.3, 3.5)
   expect is_drawn_at(tab, ".raft", 13.3, -3.7)
 }
 
@@ -154,14 +154,14 @@ test "a search keeps its ordered spacings, and the next search's boxes start on 
   tab.click("Mark as empty")
   expect tab.is_visible("Drifting on")
   wait(4s)
-  expect tab.texts(css(".timeline p > *")) == ["Hour 18", "Search 2 of 5"]
+  expect tab.texts(readout) == ["Hour 18", "Search 2 of 5"]
   tab.set_reduced_motion(true)
 
   tab.click("Send the plane")
   expect tab.value("Spacing (nm)") == ""
 
   // A pointer can't place the box exactly, so it's moved as another tab would move it.
-  var stored = json.decode<Exercise>(tab.stored(:local, "exercise") else panic("nothing was saved"))
+  var stored = json.decode<Exercise>(saved(tab) else panic("nothing was saved"))
   stored.plan[:plane] = stored.plan[:plane].reshaped(vec2(17.0, 0.0), 20.0, 16.0, 44)
   tab.store(:local, "exercise", json.encode(stored))
   expect tab.has_text(css(".spacing"), "Time for 14 tracks")

@@ -1,7 +1,7 @@
 import test_tabs { css, role }
 import ./helpers {
   begin_drag, chart, has_corner_at, messages, open_chart, open_plan, open_with_helicopter, pixel_of,
-  point_at,
+  point_at, saved,
 }
 import ./rules/samples { alone, plane_box }
 
@@ -72,7 +72,7 @@ test "keys do nothing behind the help" {
 
 test "the keys pan the chart, whether or not a box is selected" {
   tab = if each(true, false) { open_with_helicopter() } else { open_chart() }
-  saved = tab.stored(:local, "exercise")
+  planned = saved(tab)
 
   // To look north, the sea moves down the screen.
   for (key, across, down) in [
@@ -83,5 +83,5 @@ test "the keys pan the chart, whether or not a box is selected" {
     expect (pixel_of(tab, 0.0, 0.0) - before - vec2(across, down)).length() < 0.01
   }
 
-  expect tab.stored(:local, "exercise") == saved
+  expect saved(tab) == planned
 }

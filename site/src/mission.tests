@@ -2,8 +2,8 @@ import json
 import test_tabs { BrowserTab, css, wait }
 import vectors { vec2 }
 import ./helpers {
-  begin_drag, drag, enter, has_corner_at, open_chart, open_with_helicopter, pixel_of, points_in,
-  is_drawn_at, has_cloud_at, open_saved, drawn_dots, open_plan,
+  begin_drag, drag, drawn_dots, enter, has_cloud_at, has_corner_at, is_drawn_at, open_chart,
+  open_plan, open_saved, open_with_helicopter, pixel_of, points_in, readout,
 }
 import ./rules/exercise { Exercise }
 import ./rules/plain_model { minutes_of_passes }
@@ -52,8 +52,7 @@ test "a box over the raft finds it, and the debrief shows the moment of the sigh
   expect is_drawn_at(tab, ".raft", 15.55, -5.17)
     and is_drawn_at(tab, ".under-way > g", 15.75, -5.17)
   expect tab.is_visible("It was sighted 1 h 51 after the launch.")
-  expect tab.texts(css(".timeline p > *")) == ["Hour 13:51", "Debrief"]
-    and has_cloud_at(tab, 10.2, 2.3)
+  expect tab.texts(readout) == ["Hour 13:51", "Debrief"] and has_cloud_at(tab, 10.2, 2.3)
   expect tab.count(css("tbody tr")) == 1 and tab.count(css(".corner")) == 0
 }
 
@@ -189,7 +188,7 @@ test "the cloud drifts as the craft move" {
   tab = launch_with_animation()
   wait(3s)
   clock = tab.texts(css(".actions .primary"))[0].replace("Out for 1 h ", "")
-  expect tab.texts(css(".timeline p > *")) == ["Hour 13:{clock}", "Search 1 of 5"]
+  expect tab.texts(readout) == ["Hour 13:{clock}", "Search 1 of 5"]
 
   // Its middle goes from 8.3 east and 3.5 north, at a knot east and 0.6 south.
   hours = 1.0 + (clock.to_float() else panic("no clock")) / 60.0
@@ -214,7 +213,7 @@ test "an empty search drifts on to the next without going back, even if it's ski
     reached = now
   }
 
-  expect tab.texts(css(".timeline p > *")) == ["Hour 18", "Search 2 of 5"]
+  expect tab.texts(readout) == ["Hour 18", "Search 2 of 5"]
 }
 
 test "the timeline can't look ahead of a launch" {

@@ -1,7 +1,8 @@
 import test_tabs { BrowserTab, css, open_blank_tab }
-import ./helpers { drag, enter, has_corner_at, open_chart, open_with_helicopter, points_in }
+import ./helpers { drag, enter, has_corner_at, open_chart, open_with_helicopter, points_in, saved }
 import ./rules/drift
 import ./rules/presets { presets }
+import ./rules/samples { trawler }
 import ./rules/sea
 
 with test_tabs
@@ -53,7 +54,7 @@ test "work that a link replaces can be brought back" {
 
 test "a link to the scenario that's open leaves its work alone" {
   tab = open_with_helicopter()
-  tab.visit("/?scenario={presets[0].scenario.code()}")
+  tab.visit("/?scenario={trawler.code()}")
   expect has_corner_at(tab, 0.3, 10.4)
 }
 
@@ -91,9 +92,9 @@ fn open_with(work: Work) -> BrowserTab {
 
 test "no kind of work is replaced just by opening a link" {
   tab = open_with(each(Work.all))
-  saved = tab.stored(:local, "exercise") else panic("nothing was saved")
+  before = saved(tab) else panic("nothing was saved")
   tab.visit("/?scenario={presets[1].scenario.code()}")
-  expect tab.stored(:local, "exercise") == saved
+  expect saved(tab) == before
   tab.click("Keep my exercise")
-  expect tab.stored(:local, "exercise") == saved and tab.address() == "/"
+  expect saved(tab) == before and tab.address() == "/"
 }

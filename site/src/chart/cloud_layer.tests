@@ -7,14 +7,11 @@ import ../rules/craft { Craft }
 import ../rules/exercise { Exercise }
 import ../rules/plain_model { chance_of_missing, minutes_of_passes }
 import ../rules/plan { Plan }
-import ../rules/presets { presets }
-import ../rules/samples { four_craft, with_the_drift }
+import ../rules/samples { four_craft, trawler, with_the_drift }
 import ../rules/search_box { SearchBox }
 import ../rules/sortie { Sortie }
 
 with test_tabs
-
-const trawler = presets[0].scenario
 
 // The four boxes cross like the spokes of a wheel, and follow the cloud from search to search.
 fn searches() -> List<Plan> {

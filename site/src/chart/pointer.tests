@@ -2,8 +2,8 @@ import test_tabs { css }
 import vectors { vec2 }
 
 import ../helpers {
-  begin_drag, chart, drag, enter, has_corner_at, open_chart, open_with_helicopter, pixel_of,
-  point_at, open_plan, points_in,
+  begin_drag, chart, drag, enter, has_corner_at, open_chart, open_plan, open_with_helicopter,
+  pixel_of, point_at, points_in, saved,
 }
 import ../rules/craft { Craft }
 import ../rules/search_box { SearchBox }
@@ -103,9 +103,9 @@ test "a finger leaves the same boxes as a mouse does, whatever was being typed" 
       tab.pointer_up()
     }
 
-    saved = tab.stored(:local, "exercise")
+    left = saved(tab)
     for key in ["1", "delete", "2", "delete"] { tab.press_in(chart, key) }
-    saved
+    left
   }) else panic("two were asked for")
 
   expect by_mouse is not none and by_finger == by_mouse

@@ -1,7 +1,7 @@
 import test_tabs { BoundingBox, BrowserTab, css, open_blank_tab, open_tab, wait }
 import ../helpers {
   chart, drag, enter, has_cloud_at, has_corner_at, is_drawn_at, messages, open_chart, open_plan,
-  open_with_helicopter, pixel_of, points_in, readout,
+  open_with_helicopter, pixel_of, points_in, readout, saved,
 }
 import ../rules/samples { alone, plane_box, with_the_drift }
 
@@ -74,13 +74,13 @@ test "looking back or ahead leaves a craft's figures as they are for the search"
 
 test "looking ahead shows the cloud and the craft then, and lasts through an edit and its undo" {
   tab = open_plan(alone(:cutter, with_the_drift))
-  saved = tab.stored(:local, "exercise")
+  before = saved(tab)
   expect has_cloud_at(tab, 8.3, 3.5) and tab.count(css(".under-way")) == 0
   tab.type("Hour shown", "15")
   expect tab.texts(readout) == ["Hour 15", "Looking ahead"] and has_cloud_at(tab, 11.4, 1.6)
   expect is_drawn_at(tab, ".under-way > g", 2.7, -6.1) and tab.count(css(".raft")) == 0
   expect tab.texts(css("#chance")) == ["20.4%"]
-  expect tab.stored(:local, "exercise") == saved and tab.is_disabled("Undo")
+  expect saved(tab) == before and tab.is_disabled("Undo")
 
   tab.click("Cutter")
   enter(tab, "Heading (°)", "230")

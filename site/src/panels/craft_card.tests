@@ -114,7 +114,7 @@ test "a boat's box over the shoals is explained, and counts for nothing" {
 }
 
 test "a box whose tracks would be over 10 miles apart is explained, and counts for nothing" {
-  plan = Map.of([Craft.lifeboat], craft => (craft, SearchBox(vec2(6.0, 0.0), 30.0, 20.0, 0)))
+  plan = alone(:lifeboat, SearchBox(vec2(6.0, 0.0), 30.0, 20.0, 0))
   tab = open_plan(plan)
   tab.click("Lifeboat")
   expect tab.texts(css(".spacing b")) == ["2 tracks, spaced 10.00 nm"]

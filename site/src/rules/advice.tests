@@ -25,14 +25,14 @@ fn cloud_of(scenario: Scenario) -> List<Spot> {
 
 test "a suggestion finds the cloud from afar, and does as well as the best square" {
   spots = cloud_of(flat_calm)
-  astray = Map.of([Craft.helicopter], craft => (craft, SearchBox(vec2(-40.0, 0.0), 3.0, 3.0, 0)))
+  astray = alone(:helicopter, SearchBox(vec2(-40.0, 0.0), 3.0, 3.0, 0))
   box = suggest(:helicopter, astray, flat_calm, spots) else panic("the cloud is in reach")
   expect Climb { craft: :helicopter, scenario: flat_calm, estimator: Estimator(spots) }.score(box)
     > 5800
 }
 
 test "a suggestion shifts away from the water that another craft has covered" {
-  west = Map.of([Craft.plane], craft => (craft, SearchBox(vec2(-4.0, 0.0), 14.0, 8.0, 0)))
+  west = alone(:plane, SearchBox(vec2(-4.0, 0.0), 14.0, 8.0, 0))
   box = suggest(:helicopter, west, flat_calm, cloud_of(flat_calm)) else panic("it's in reach")
 
   // The cloud is centered on 0, but trying a thousand boxes puts the best one 2 miles east.
@@ -44,7 +44,7 @@ test "there's no suggestion for a cloud that's out of reach" {
 }
 
 test "a suggestion leaves a box whose tracks are too far apart, though it holds every raft" {
-  wide = Map.of([Craft.lifeboat], craft => (craft, SearchBox(vec2(6.0, -25.0), 10.0, 60.0, 0)))
+  wide = alone(:lifeboat, SearchBox(vec2(6.0, -25.0), 10.0, 60.0, 0))
   beyond_range: List<Spot> = [
     Spot { course: still(vec2(-23.0, -29.0)) },
     Spot { course: still(vec2(35.0, -29.0)) },

@@ -1,7 +1,6 @@
 import vectors { vec2 }
 import ./plan
-import ./presets
-import ./samples { drifting, still }
+import ./samples { drifting, still, trawler }
 import ./search_box { SearchBox }
 import ./sortie { Sortie }
 
@@ -44,7 +43,7 @@ test "the same search is worth less a second time, and the water outside it more
 test "each pass is another chance, and a raft that slips through keeps its weight" {
   // A sweep of 1.44 miles at a spacing of 2 sees 51.32% on a pass. These get 1, 4, 0 and 2 passes.
   sortie = Sortie.plan(:cutter, SearchBox(vec2(-11.0, 0.0), 18.0, 8.0, 0))
-  sweeps = [plan.sweep(sortie, presets.presets[0].scenario)]
+  sweeps = [plan.sweep(sortie, trawler)]
   spots = [(-12.5, 0.0, 0.0), (-15.2, 0.0, 1.8), (-11.5, 0.0, -1.8), (-14.5, 8.0, 1.8)].map(
     ((east, north, knots)) => Spot { course: drifting(vec2(east, north), vec2(knots, 0.0)) }
   )

@@ -1,6 +1,6 @@
 import vectors { vec2 }
 import ./presets { presets }
-import ./samples { flat_calm }
+import ./samples { flat_calm, trawler }
 import ./scenario { MilesEast, MilesNorth, Scenario }
 import ./sea { Point }
 
@@ -117,7 +117,7 @@ test "a raft whose first start is on water keeps it" (given: Scenario) {
 }
 
 test "with a vague position, 1,880 of the trawler's rafts have their recorded starts" {
-  vague = Scenario { ..presets[0].scenario, position_error: 10 }
+  vague = Scenario { ..trawler, position_error: 10 }
   starts = positions(vague, 0)
   kept = first_starts(vague).filter(first => starts.has(first))
   expect kept.size == 1880 and (middle(kept) - vec2(-5.851729, 7.990684)).length() < 1e-6

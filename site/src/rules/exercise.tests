@@ -5,7 +5,7 @@ import ./craft { Craft }
 import ./passes { Schedule }
 import ./plain_model { chance_of_missing, minutes_of_passes }
 import ./presets { presets }
-import ./samples { Sketch, alone, flat_calm, four_craft, still, trawler, with_the_drift }
+import ./samples { Sketch, alone, flat_calm, four_craft, plane_box, still, trawler, with_the_drift }
 import ./sea { Point }
 import ./search_box { Spacing }
 import ./search_box { SearchBox }
@@ -14,9 +14,7 @@ import ./sortie { Sortie }
 // At 1 knot the cloud is 10 miles east for the first search, and 16 for the second.
 const setting_east = Scenario { ..flat_calm, current_toward: 90, current_tenths: 10 }
 
-fn helicopter_at(east: F64) -> Plan {
-  Map.of([Craft.helicopter], craft => (craft, SearchBox(vec2(east, 0.0), 6.0, 6.0, 0)))
-}
+fn helicopter_at(east: F64) -> Plan { alone(:helicopter, SearchBox(vec2(east, 0.0), 6.0, 6.0, 0)) }
 
 expect Craft.all.all(craft => craft.endurance <= hours_between_searches * 60)
 
@@ -70,7 +68,7 @@ test "five searches by all four craft leave the weights that a plain model gives
 test "a box that's out of reach rules nothing out" {
   far = Scenario { ..flat_calm, north: -30, current_toward: 180, current_tenths: 25 }
   wakes = wakes_for(far)
-  search = Map.of([Craft.lifeboat], craft => (craft, SearchBox(vec2(0.0, -55.0), 9.0, 9.0, 0)))
+  search = alone(:lifeboat, SearchBox(vec2(0.0, -55.0), 9.0, 9.0, 0))
   expect clouds(far, [search], wakes)[1].all(spot => spot.weight == full_weight)
   expect log(far, [search], wakes)[0].area == 0.0
 }
@@ -78,7 +76,7 @@ test "a box that's out of reach rules nothing out" {
 test "a box whose tracks are too far apart rules nothing out, though it holds most of the cloud" {
   south = Scenario { ..flat_calm, north: -25 }
   wakes = wakes_for(south)
-  search = Map.of([Craft.lifeboat], craft => (craft, SearchBox(vec2(6.0, -25.0), 10.0, 60.0, 0)))
+  search = alone(:lifeboat, SearchBox(vec2(6.0, -25.0), 10.0, 60.0, 0))
   expect wakes.count(wake => search[:lifeboat].footprint().covers(wake.at(10.0))) > 1500
   expect clouds(south, [search], wakes)[1].all(spot => spot.weight == full_weight)
 }
@@ -199,16 +197,15 @@ test "at the edge of range, a box that leads the drift beats one that's over the
 }
 
 test "an ordered spacing gives its own tracks and chance" {
-  plane = SearchBox(vec2(9.0, 4.0), 19.0, 14.0, 44)
   helicopter = SearchBox(vec2(8.0, 4.0), 9.0, 8.4, 300)
-  small = plane.resized(6.0, 4.2)
+  small = plane_box.resized(6.0, 4.2)
   (craft, box, tracks, percent) = each(
-    (Craft.plane, plane, 16, 39.76),
-    (Craft.plane, plane.with_spacing(100), 14, 36.91),
-    (Craft.plane, plane.with_spacing(120), 12, 33.84),
-    (Craft.plane, plane.with_spacing(1000), 2, 7.24),
-    (Craft.plane, plane.with_spacing(100).resized(19.0, 12.0), 12, 34.29),
-    (Craft.plane, plane.with_spacing(100).resized(19.0, 12.5), 13, 35.20),
+    (Craft.plane, plane_box, 16, 39.76),
+    (Craft.plane, plane_box.with_spacing(100), 14, 36.91),
+    (Craft.plane, plane_box.with_spacing(120), 12, 33.84),
+    (Craft.plane, plane_box.with_spacing(1000), 2, 7.24),
+    (Craft.plane, plane_box.with_spacing(100).resized(19.0, 12.0), 12, 34.29),
+    (Craft.plane, plane_box.with_spacing(100).resized(19.0, 12.5), 13, 35.20),
     (Craft.helicopter, helicopter.with_spacing(120), 7, 16.73),
     (Craft.helicopter, helicopter.with_spacing(119), 8, 18.36),
     (Craft.plane, small, 8, 9.27),

@@ -1,5 +1,5 @@
 import vectors { vec2 }
-import ./samples { Sketch, flat_calm, still }
+import ./samples { Sketch, alone, flat_calm, still }
 import ./sea { Point }
 
 test "each craft's chance at its tightest spacing is the one worked out by hand" {
@@ -21,7 +21,7 @@ test "wind narrows a sweep above 15 knots and again above 25, and so does haze" 
 }
 
 test "the lifeboat gets no credit for a raft that's 30 miles to the side of its one track" {
-  wide = Map.of([Craft.lifeboat], craft => (craft, SearchBox(vec2(6.0, -25.0), 10.0, 60.0, 0)))
+  wide = alone(:lifeboat, SearchBox(vec2(6.0, -25.0), 10.0, 60.0, 0))
   expect cloud.detection_of(still(vec2(36.0, -25.0)), sweeps(wide, flat_calm)) == 0
 }
 
@@ -38,7 +38,7 @@ fn miles_from_tracks(raft: Point, sortie: Sortie) -> F64 {
 test "a craft gets credit only within five miles of a track" (craft: Craft, sketch: Sketch) {
   box = sketch.box()
   planned = sortie_for(craft, box) else return
-  credit = sweeps(Map.of([craft], sent => (sent, box)), flat_calm)
+  credit = sweeps(alone(craft, box), flat_calm)
 
   // The grid takes in the box's edges, and some water outside them. A waypoint is good to a meter.
   for ahead in -3..=3 {

@@ -1,4 +1,5 @@
 import json
+import ./samples { plane_box }
 
 test "every spacing from 0.2 to 10 miles reads back, and goes to the nearest hundredth" {
   for hundredths in 20..=1000 {
@@ -14,13 +15,13 @@ test "a spacing that's out of range isn't rounded into it" {
 }
 
 test "a box keeps its spacing as it's moved, resized and turned" (spacing: Spacing?) {
-  box = SearchBox(vec2(9.0, 4.0), 19.0, 14.0, 44).with_spacing(spacing)
+  box = plane_box.with_spacing(spacing)
   expect box.moved_by(vec2(1.0, -2.0)).resized(5.0, 6.0).turned_by(10)
     == SearchBox { east: 10.0, north: 2.0, length: 5.0, width: 6.0, heading: 54, spacing }
 }
 
 test "a saved box keeps its spacing, and one that was saved without any is on Auto" {
   box = json.decode<SearchBox>(`{"east":9,"north":4,"length":19,"width":14,"heading":44}`)
-  expect box == SearchBox(vec2(9.0, 4.0), 19.0, 14.0, 44) and box.spacing is none
+  expect box == plane_box and box.spacing is none
   expect json.decode<SearchBox>(json.encode(box.with_spacing(119))).spacing == 119
 }

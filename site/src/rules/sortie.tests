@@ -1,6 +1,6 @@
 import vectors { vec2 }
 import ./plain_model { tracks_ordered }
-import ./samples { Sketch }
+import ./samples { Sketch, plane_box }
 
 // A box whose near edge is so many miles south of the helicopter's base.
 fn south_of_base(miles: F64, side: F64 = 10.0) -> SearchBox {
@@ -185,10 +185,9 @@ test "an order is run just if it's for no more tracks than Auto has, and Auto's 
 }
 
 test "an order may use the last of the endurance, on Auto's own route, and no more" {
-  box = SearchBox(vec2(9.0, 4.0), 19.0, 14.0, 44)
-  tightest = Sortie.plan(:plane, box.with_spacing(88))
+  tightest = Sortie.plan(:plane, plane_box.with_spacing(88))
   expect (tightest.tracks, tightest.timing().spare) == (16, 1)
-  expect tightest.route == Sortie.plan(:plane, box).route
-  expect Sortie.plan(:plane, box.with_spacing(87)) fails Refusal.too_tight(17, 16)
-  expect Sortie.plan(:plane, box.with_spacing(20)) fails Refusal.too_tight(28, 16)
+  expect tightest.route == Sortie.plan(:plane, plane_box).route
+  expect Sortie.plan(:plane, plane_box.with_spacing(87)) fails Refusal.too_tight(17, 16)
+  expect Sortie.plan(:plane, plane_box.with_spacing(20)) fails Refusal.too_tight(28, 16)
 }

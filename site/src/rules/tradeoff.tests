@@ -1,6 +1,6 @@
 import vectors { vec2 }
 import ./drift
-import ./samples { flat_calm, still }
+import ./samples { flat_calm, plane_box, still }
 
 test "growing a box trades detection for the share that's passed, and success peaks in between" {
   spots = drift.wakes(flat_calm, 10).map(wake => Spot { course: still(wake.at(10.0)) })
@@ -32,7 +32,7 @@ test "a craft that passes no raft is shown the chance of one pass" {
 }
 
 test "the curve keeps to an ordered spacing, and stops where there's no time for it" {
-  sortie = Sortie.plan(:plane, SearchBox(vec2(9.0, 4.0), 19.0, 14.0, 44).with_spacing(100))
+  sortie = Sortie.plan(:plane, plane_box.with_spacing(100))
   sizes = curve(sortie, flat_calm, Estimator([Spot { course: still(vec2(9.0, 4.0)) }]))
   for odds in sizes {
     tracks = odds.box.width.ceil()

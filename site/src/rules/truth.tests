@@ -1,7 +1,7 @@
 import vectors { vec2 }
 import ./cloud { Spot }
 import ./plain_model { minutes_of_passes, raft_at }
-import ./samples { drifting, flat_calm, four_craft, still, trawler }
+import ./samples { alone, drifting, flat_calm, four_craft, still, trawler }
 import ./search_box { SearchBox }
 import ./sea
 
@@ -31,7 +31,7 @@ test "over many seeds, the raft is found as often as the plan's chance says" {
 // Each search overlaps the one before, and takes in some new water.
 fn nth_search(index: Int) -> Plan {
   craft: Craft = if index % 2 == 0 { :helicopter } else { :plane }
-  Map.of([craft], sent => (sent, SearchBox(vec2(F64(index) - 2.0, 0.0), 12.0, 9.0, 0)))
+  alone(craft, SearchBox(vec2(F64(index) - 2.0, 0.0), 12.0, 9.0, 0))
 }
 
 fn is_found(planned: Exercise, wakes: [Wake]) -> Bool {
@@ -91,7 +91,7 @@ test "a raft outside every box is never spotted" {
 test "however often a craft has missed, its next search has the stated chance" {
   craft = each(Craft.all)
   box = SearchBox(vec2(0.0, 0.0), 14.0, 24.0, 0)
-  search = Map.of([craft], sent => (sent, box))
+  search = alone(craft, box)
   var tried = [0; 5], found = [0; 5]
   for seed in 1..=4000 {
     var repeated = Exercise { scenario: Scenario { ..flat_calm, seed } }
@@ -128,7 +128,7 @@ test "of two craft that would see the raft, the one that gets there first finds 
 test "each pass has its own chance of being the one that sees the raft" {
   // This raft is passed four times, and one pass sees 51.3% of the rafts that are still unseen.
   raft = drifting(vec2(-15.2, 0.0), vec2(1.8, 0.0))
-  search = Map.of([Craft.cutter], craft => (craft, SearchBox(vec2(-11.0, 0.0), 18.0, 8.0, 0)))
+  search = alone(:cutter, SearchBox(vec2(-11.0, 0.0), 18.0, 8.0, 0))
   minutes = List.filled_by(4000, i => i + 1).filter_map(seed => {
     seen = try sighting(Exercise { scenario: Scenario { ..trawler, seed }, plan: search }, raft)
     seen.minutes_out.to_fixed(1)
@@ -168,8 +168,8 @@ test "over a thousand cases, four craft find the raft as often as shown, and onl
 
     // No craft would have seen it sooner on its own.
     for craft, box in four_craft() {
-      alone = sighting(Exercise { scenario }.with_box(craft, box), raft) else continue
-      expect alone.minutes_out >= seen.minutes_out
+      on_its_own = sighting(Exercise { scenario }.with_box(craft, box), raft) else continue
+      expect on_its_own.minutes_out >= seen.minutes_out
     }
   }
 
