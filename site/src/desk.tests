@@ -2,8 +2,8 @@ import json
 import test_tabs { css, wait }
 import vectors { vec2 }
 import ./helpers {
-  begin_drag, drag, enter, has_cloud_at, has_corner_at, is_drawn_at, open_chart, open_saved,
-  open_with_helicopter, point_at, points_in, readout, saved,
+  animate, begin_drag, drag, enter, has_cloud_at, has_corner_at, is_drawn_at, open_chart,
+  open_saved, open_with_helicopter, point_at, points_in, readout, saved,
 }
 import ./rules/exercise { Exercise }
 
@@ -149,8 +149,7 @@ test "a search keeps its ordered spacings, and the next search's boxes start on 
   enter(tab, "Spacing (nm)", "1")
   expect tab.texts(css("#covered, #chance")) == ["76.4%", "58.0%"]
 
-  tab.set_reduced_motion(false)
-  tab.set_frame_rate(2)
+  animate(tab, 2)
   tab.click("Mark as empty")
   expect tab.is_visible("Drifting on")
   wait(4s)

@@ -12,24 +12,40 @@ pub const chart = css("#chart")
 // The timeline's hour, and its label.
 pub const readout = css(".timeline p > *")
 
+// A finger works on any of these, but only on `touch_screen` does the page size its controls for
+// one. `phone_size` is just a window of 390 by 800.
+pub type Device = desktop | phone_size | touch_screen
+
 // The page as it is for someone who asks for no animation, so that there's nothing to wait for.
-pub fn open_chart(address: Str = "/") -> BrowserTab {
+pub fn open_chart(address: Str = "/", device: Device = :desktop) -> BrowserTab {
   tab = open_blank_tab()
+  match device {
+    :desktop => {}
+    :phone_size => tab.resize(390, 800)
+    :touch_screen => tab.add_touch_screen()
+  }
+
   tab.set_reduced_motion(true)
   tab.visit(address)
   tab
 }
 
-pub fn open_saved(exercise_json: Str) -> BrowserTab {
-  tab = open_chart()
+pub fn open_saved(exercise_json: Str, device: Device = :desktop) -> BrowserTab {
+  tab = open_chart(device: device)
   tab.store(:local, "exercise", exercise_json)
   tab.reload()
   tab
 }
 
 // The trawler's first search, with these boxes laid.
-pub fn open_plan(plan: Plan) -> BrowserTab {
-  open_saved(json.encode(Exercise { scenario: trawler, plan }))
+pub fn open_plan(plan: Plan, device: Device = :desktop) -> BrowserTab {
+  open_saved(json.encode(Exercise { scenario: trawler, plan }), device: device)
+}
+
+// Every frame has to be drawn, so a test keeps to a few a second.
+pub fn animate(tab: BrowserTab, frame_rate: Int) {
+  tab.set_reduced_motion(false)
+  tab.set_frame_rate(frame_rate)
 }
 
 // The pairs of numbers in an attribute, such as a path's `d` or a `transform`.
@@ -64,7 +80,10 @@ pub fn middle_of(tab: BrowserTab, target: Str) -> Point {
   vec2(box.x + box.width / 2.0, box.y + box.height / 2.0)
 }
 
-pub type Pointer = mouse | finger
+pub table Pointer | device: Device {
+  mouse           | :desktop
+  finger          | :phone_size
+}
 
 pub fn Pointer.press(self, tab: BrowserTab, place: Point) {
   if self == :finger { return tab.finger_down(screen, place.x, place.y) }

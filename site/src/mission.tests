@@ -2,8 +2,8 @@ import json
 import test_tabs { BrowserTab, css, wait }
 import vectors { vec2 }
 import ./helpers {
-  begin_drag, drag, drawn_dots, enter, has_cloud_at, has_corner_at, is_drawn_at, open_chart,
-  open_plan, open_saved, open_with_helicopter, pixel_of, points_in, readout,
+  animate, begin_drag, drag, drawn_dots, enter, has_cloud_at, has_corner_at, is_drawn_at,
+  open_chart, open_plan, open_saved, open_with_helicopter, pixel_of, points_in, readout,
 }
 import ./rules/exercise { Exercise }
 import ./rules/plain_model { minutes_of_passes }
@@ -16,8 +16,7 @@ with test_tabs
 
 fn launch_with_animation() -> BrowserTab {
   tab = open_with_helicopter()
-  tab.set_reduced_motion(false)
-  tab.set_frame_rate(4)
+  animate(tab, 4)
   tab.double_click("Launch search")
   wait(1s)
   tab
@@ -148,8 +147,7 @@ test "the plan that found the raft can't be changed with the keys" {
 test "a search isn't marked as empty until its slowest craft is home" {
   tab = open_with_helicopter()
   tab.click("Send the lifeboat")
-  tab.set_reduced_motion(false)
-  tab.set_frame_rate(4)
+  animate(tab, 4)
   tab.click("Launch search")
 
   // The helicopter is home in under 2 h 30, and the lifeboat in under 5 h.
@@ -254,8 +252,7 @@ test "a find is the same however the launch is seen, and after a reload" {
   tab = open_saved(lucky)
   way = each(Way.all)
   if way == :looking_ahead { tab.type("Hour shown", "17") }
-  tab.set_reduced_motion(false)
-  tab.set_frame_rate(2)
+  animate(tab, 2)
   tab.click("Launch search")
   wait(1s)
   expect hours_shown(tab) < 13.0 and tab.count(css(".raft")) == 0

@@ -1,7 +1,7 @@
-import test_tabs { BoundingBox, BrowserTab, css, open_blank_tab, open_tab, wait }
+import test_tabs { BoundingBox, BrowserTab, css, open_tab, wait }
 import ../helpers {
-  chart, drag, enter, has_cloud_at, has_corner_at, is_drawn_at, messages, open_chart, open_plan,
-  open_with_helicopter, pixel_of, points_in, readout, saved,
+  animate, chart, drag, enter, has_cloud_at, has_corner_at, is_drawn_at, messages, open_chart,
+  open_plan, open_with_helicopter, pixel_of, points_in, readout, saved,
 }
 import ../rules/samples { alone, plane_box, with_the_drift }
 
@@ -18,8 +18,7 @@ test "the page opens by drifting the cloud from the last position" {
 // The cloud is just setting off from the first search's hour for the second's.
 fn open_drifting_on() -> BrowserTab {
   tab = open_with_helicopter()
-  tab.set_reduced_motion(false)
-  tab.set_frame_rate(4)
+  animate(tab, 4)
   tab.click("Mark as empty")
   tab
 }
@@ -183,8 +182,7 @@ test "a look back outlasts a zoom and a pan, and ends at the search's hour on a 
 
 fn open_plane_animated() -> BrowserTab {
   tab = open_plan(alone(:plane, plane_box))
-  tab.set_reduced_motion(false)
-  tab.set_frame_rate(4)
+  animate(tab, 4)
   tab
 }
 
@@ -239,19 +237,15 @@ test "playing the drift while it's drifting on goes on from where it has got to"
   expect tab.texts(readout) == ["Hour 18", "Search 2 of 5"]
 }
 
-// A phone whose controls are sized for a finger, with the plane's box laid.
-fn open_phone() -> BrowserTab {
-  tab = open_blank_tab()
-  tab.add_touch_screen()
-  tab.set_reduced_motion(true)
-  tab.visit("/")
+fn open_touch_screen_with_plane() -> BrowserTab {
+  tab = open_chart(device: :touch_screen)
   tab.click("Send the plane")
   tab
 }
 
 test "a finger can look ahead on a small phone, held either way" {
   set_time_limit(120s)
-  tab = open_phone()
+  tab = open_touch_screen_with_plane()
   for (width, height) in [(640, 360), (568, 320), (667, 375), (320, 568)] {
     tab.resize(width, height)
     tab.type("Hour shown", "12")
@@ -281,7 +275,7 @@ fn are_apart(boxes: [BoundingBox]) -> Bool {
 
 test "on every screen the timeline is usable, its parts are inside it, and nothing lies over it" {
   set_time_limit(120s)
-  tab = if each(true, false) { open_phone() } else { open_with_helicopter() }
+  tab = if each(true, false) { open_touch_screen_with_plane() } else { open_with_helicopter() }
   (short, is_upright) = (each(320, 360, 375, 414, 568, 801), each(true, false))
 
   // These leave a toast and one of Stet's own notices showing.

@@ -1,6 +1,6 @@
 import json
 import test_tabs { BrowserTab, becomes_true, css, wait }
-import ../helpers { Pointer, middle_of, open_chart, open_saved, saved }
+import ../helpers { Device, Pointer, animate, middle_of, open_chart, open_saved, saved }
 import ../rules/exercise { Exercise }
 import ../rules/samples { alone, plane_box, trawler }
 import ../rules/scenario { Scenario }
@@ -23,12 +23,10 @@ const last_chance = Exercise {
   plan: alone(:plane, plane_box.resized(5.0, 5.0)),
 }
 
-// Launches with animation, on a phone if it's for a finger, and gives the place where Skip is.
-fn launch(planned: Exercise, pointer: Pointer) -> (BrowserTab, Point) {
-  tab = open_saved(json.encode(planned))
-  if pointer == :finger { tab.resize(390, 800) }
-  tab.set_reduced_motion(false)
-  tab.set_frame_rate(1)
+// Launches with animation, and gives the place where Skip is.
+fn launch(planned: Exercise, device: Device) -> (BrowserTab, Point) {
+  tab = open_saved(json.encode(planned), device: device)
+  animate(tab, 1)
   tab.click("Launch search")
   (tab, middle_of(tab, skip))
 }
@@ -38,7 +36,7 @@ fn wait_for_skip_to_go(tab: BrowserTab) { expect becomes_true(10s, () => tab.cou
 test "a press that's meant for Skip, just after a find, leaves the debrief" {
   set_time_limit(120s)
   pointer = each(Pointer.all)
-  (tab, place) = launch(lucky, pointer)
+  (tab, place) = launch(lucky, pointer.device)
   wait_for_skip_to_go(tab)
   debrief: List<Text> = [
     "The plane found the raft",
@@ -62,7 +60,7 @@ test "a press that's meant for Skip, just after a find, leaves the debrief" {
 
 test "a press that's meant for Skip, just after the fifth search, leaves the debrief" {
   set_time_limit(120s)
-  (tab, place) = launch(last_chance, :mouse)
+  (tab, place) = launch(last_chance, :desktop)
   wait_for_skip_to_go(tab)
   wait(200ms)
   Pointer.mouse.click(tab, place)
@@ -97,7 +95,7 @@ test "no press that begins within a second of Skip's going changes what's saved"
     else => lucky
   }
 
-  (tab, place) = launch(planned, way.pointer)
+  (tab, place) = launch(planned, way.pointer.device)
   tab.focus(skip)
   match ending {
     :skipped => tab.click(skip)

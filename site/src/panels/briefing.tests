@@ -68,9 +68,8 @@ test "a case number that's out of range leaves the cloud alone, and is told the 
   expect drawn_cloud(tab) == before and tab.value("Case number") == "1107"
 }
 
-fn open_on_phone() -> BrowserTab {
-  tab = open_chart()
-  tab.resize(390, 800)
+fn open_scenario_at_phone_size() -> BrowserTab {
+  tab = open_chart(device: :phone_size)
   tab.click("Scenario")
   tab
 }
@@ -93,7 +92,7 @@ fn wind_shown(tab: BrowserTab) -> List<Text> {
 const trawlers_wind: List<Text> = ["18", "Wind 18 kn from 326°", "Overdue trawler"]
 
 test "a swipe that starts on Wind speed scrolls the tab, and leaves the wind alone" {
-  tab = open_on_phone()
+  tab = open_scenario_at_phone_size()
   wind = bring_into_view(tab, "Wind speed")
   start = place_of(wind, 42.0)
   Pointer.finger.press(tab, start)
@@ -107,7 +106,7 @@ test "a swipe that starts on Wind speed scrolls the tab, and leaves the wind alo
 }
 
 test "a finger's drag along a slider, or its tap, is saved as one step" {
-  tab = open_on_phone()
+  tab = open_scenario_at_phone_size()
   before = drawn_cloud(tab)
   wind = bring_into_view(tab, "Wind speed")
   end = place_of(wind, 42.0)
@@ -159,7 +158,7 @@ fn state_of(tab: BrowserTab) -> (List<Text>, Text?, Bool, Text?) {
 test "a swipe that scrolls changes nothing, even for a moment, whichever slider it starts on" {
   set_time_limit(120s)
   (share, down) = (each(0.05, 0.95), each(-60.0, 60.0))
-  tab = open_on_phone()
+  tab = open_scenario_at_phone_size()
 
   // A change of scenario would end this look ahead, even if it were taken back.
   tab.type("Hour shown", "15")
@@ -178,7 +177,7 @@ test "a swipe that scrolls changes nothing, even for a moment, whichever slider 
 }
 
 test "a canceled touch puts the wind back at once" {
-  tab = open_on_phone()
+  tab = open_scenario_at_phone_size()
   before = drawn_cloud(tab)
   wind = bring_into_view(tab, "Wind speed")
   Pointer.finger.press(tab, place_of(wind, 18.0))
@@ -205,7 +204,7 @@ test "however a slide is interrupted, the scenario that's left on show is the on
 
   // It may stop where it is, go on, or go back to where it began.
   last_knots = each(42.0, 30.0, 10.0)
-  tab = open_on_phone()
+  tab = open_scenario_at_phone_size()
   tab.type("Wind speed", "10")
 
   // A finger doesn't give a slider the focus, whose loss would end the slide by itself.

@@ -1,7 +1,7 @@
 import test_tabs { BrowserTab, css, role }
 import vectors { vec2 }
 import ../helpers {
-  Pointer, chart, drag, open_chart, open_plan, enter, messages, percent_in, points_in,
+  Device, Pointer, chart, drag, enter, messages, open_chart, open_plan, percent_in, points_in,
 }
 import ../rules/bounds { Bounds }
 import ../rules/craft { Craft }
@@ -336,10 +336,8 @@ test "a card's fields are even on a phone, and their labels fit" {
   }
 }
 
-// The plane's card, open, on a phone if it's for a finger.
-fn open_plane(pointer: Pointer, box: SearchBox) -> BrowserTab {
-  tab = open_plan(alone(:plane, box))
-  if pointer == :finger { tab.resize(390, 800) }
+fn open_plane_card(box: SearchBox, device: Device) -> BrowserTab {
+  tab = open_plan(alone(:plane, box), device: device)
   tab.click("Plane")
   tab
 }
@@ -355,14 +353,14 @@ test "Suggest runs at one press, though the spacing just typed refuses the box o
   pointer = each(Pointer.all)
   (box, typed, chance) =
     each((plane_box, "0.5", "39.7%"), (plane_box.with_spacing(50), "1", "40.0%"))
-  tab = open_plane(pointer, box)
+  tab = open_plane_card(box, pointer.device)
   type_and_press(tab, pointer, spacing_field, typed, "Suggest a box")
   expect tab.texts(css("#chance")) == [chance] and tab.value(spacing_field) == typed
 }
 
 test "the next craft is sent at one press, though the width just typed refuses the box" {
   pointer = each(Pointer.all)
-  tab = open_plane(pointer, plane_box.with_spacing(100))
+  tab = open_plane_card(plane_box.with_spacing(100), pointer.device)
   type_and_press(tab, pointer, "Width (nm)", "20", "Send the cutter")
   expect tab.count(css(".box.cutter")) == 1
   expect tab.has_text(
