@@ -80,6 +80,12 @@ pub fn middle_of(tab: BrowserTab, target: Str) -> Point {
   vec2(box.x + box.width / 2.0, box.y + box.height / 2.0)
 }
 
+// Where a pixel of the chart is in the window.
+pub fn on_screen(tab: BrowserTab, pixel: Point) -> Point {
+  box = tab.bounding_box(chart)
+  vec2(box.x, box.y) + pixel
+}
+
 pub table Pointer | device: Device {
   mouse           | :desktop
   finger          | :phone_size
@@ -102,6 +108,12 @@ pub fn Pointer.lift(self, tab: BrowserTab) {
 
 pub fn Pointer.click(self, tab: BrowserTab, place: Point) {
   @press(tab, place)
+  @lift(tab)
+}
+
+pub fn Pointer.drag(self, tab: BrowserTab, from: Point, to: Point) {
+  @press(tab, from)
+  @move(tab, to)
   @lift(tab)
 }
 

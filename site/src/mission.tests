@@ -5,6 +5,7 @@ import ./helpers {
   animate, begin_drag, drag, drawn_dots, enter, has_cloud_at, has_corner_at, is_drawn_at,
   open_chart, open_plan, open_saved, open_with_helicopter, pixel_of, points_in, readout,
 }
+import ./rules/craft { Craft }
 import ./rules/exercise { Exercise }
 import ./rules/plain_model { minutes_of_passes }
 import ./rules/samples { alone, four_craft, trawler }
@@ -76,22 +77,25 @@ test "after the debrief, a new raft can be hidden in the same weather" {
   expect tab.value("Case number") == "1108"
 }
 
+// Sends a craft, and drags its 8-mile square here. No other craft may have a box.
+fn send_to(tab: BrowserTab, craft: Craft, center: (F64, F64)) {
+  tab.click("Send the {craft.name}")
+  corner = points_in(tab, ".outline", "d")[0]
+  drag(tab, (corner.x + 4.0, corner.y - 4.0), center)
+}
+
 test "a later search looks for the raft where it has drifted to" {
   // By hour 18 it's at 20.3 east and 8.5 south.
   tab = open_with_helicopter()
   tab.click("Mark as empty")
-  tab.click("Send the helicopter")
-  corner = points_in(tab, ".outline", "d")[0]
-  drag(tab, (corner.x + 4.0, corner.y - 4.0), (20.0, -8.0))
+  send_to(tab, :helicopter, (20.0, -8.0))
   tab.click("Launch search")
   expect tab.is_visible("The helicopter found the raft")
 }
 
 // Lays the plane's box here, so wide that it would see a raft on only two passes in three.
 fn send_plane_thinly(tab: BrowserTab, center: (F64, F64)) {
-  tab.click("Send the plane")
-  corner = points_in(tab, ".outline", "d")[0]
-  drag(tab, (corner.x + 4.0, corner.y - 4.0), center)
+  send_to(tab, :plane, center)
   enter(tab, "Width (nm)", "20")
 }
 
@@ -115,9 +119,7 @@ test "a craft that misses the raft does so again after an undo, but has new luck
 
 // Lays the helicopter's box here, so small that it would miss a raft only one time in 25.
 fn send_helicopter_tightly(tab: BrowserTab, center: (F64, F64), side: Str) {
-  tab.click("Send the helicopter")
-  corner = points_in(tab, ".outline", "d")[0]
-  drag(tab, (corner.x + 4.0, corner.y - 4.0), center)
+  send_to(tab, :helicopter, center)
   for field in ["Length (nm)", "Width (nm)"] { enter(tab, field, side) }
 }
 

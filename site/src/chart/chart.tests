@@ -1,6 +1,6 @@
 import test_tabs { css }
 import vectors { vec2 }
-import ../helpers { chart, has_cloud_at, open_chart, pixel_of, point_at, points_in }
+import ../helpers { Pointer, has_cloud_at, on_screen, open_chart, pixel_of, points_in }
 import ../rules/bounds { Bounds }
 
 with test_tabs
@@ -25,10 +25,7 @@ test "each base is marked where its craft's routes start" {
 test "dragging the water pans the chart, and a button brings it back" {
   tab = open_chart()
   start = pixel_of(tab, -20.0, 0.0)
-  point_at(tab, -20.0, 0.0)
-  tab.pointer_down()
-  tab.point_at(chart, start.x + 60.0, start.y - 40.0)
-  tab.pointer_up()
+  Pointer.mouse.drag(tab, on_screen(tab, start), on_screen(tab, start + vec2(60.0, -40.0)))
   expect (pixel_of(tab, -20.0, 0.0) - start - vec2(60.0, -40.0)).length() < 1.0
   tab.click("Show the bases too")
   expect pixel_of(tab, -20.0, 0.0) == start

@@ -2,8 +2,8 @@ import test_tabs { css }
 import vectors { vec2 }
 
 import ../helpers {
-  begin_drag, chart, drag, enter, has_corner_at, open_chart, open_plan, open_with_helicopter,
-  pixel_of, point_at, points_in, saved,
+  Pointer, begin_drag, chart, drag, enter, has_corner_at, on_screen, open_chart, open_plan,
+  open_with_helicopter, pixel_of, point_at, points_in, saved,
 }
 import ../rules/craft { Craft }
 import ../rules/search_box { SearchBox }
@@ -45,9 +45,9 @@ test "a tap on the water puts the handles away, and one on a box brings them bac
 
 test "a touch that's canceled, or joined by a second finger, puts the box back" {
   tab = open_with_helicopter()
-  start = pixel_of(tab, 4.3, 6.4)
-  tab.finger_down(chart, start.x, start.y)
-  tab.finger_move(chart, start.x + 80.0, start.y)
+  start = on_screen(tab, pixel_of(tab, 4.3, 6.4))
+  Pointer.finger.press(tab, start)
+  Pointer.finger.move(tab, start + vec2(80.0, 0.0))
   expect not has_corner_at(tab, 0.3, 10.4)
   if each(true, false) {
     tab.cancel_touch()
@@ -72,9 +72,7 @@ test "a width that has been typed is kept when a finger taps another craft's box
   tab = open_with_helicopter()
   tab.click("Send the plane")
   tab.type("Width (nm)", "10")
-  badge = pixel_of(tab, 4.3, 6.4)
-  tab.finger_down(chart, badge.x, badge.y)
-  tab.finger_up()
+  Pointer.finger.click(tab, on_screen(tab, pixel_of(tab, 4.3, 6.4)))
   tab.click("Plane")
   expect tab.value("Width (nm)") == "10"
 }
@@ -87,22 +85,12 @@ test "a finger leaves the same boxes as a mouse does, whatever was being typed" 
   east = each(4.3, 12.2, -20.0)
   pixels = each(0.0, 80.0)
   tab = open_chart()
-  [by_mouse, by_finger] = [false, true].map(is_finger => {
+  [by_mouse, by_finger] = [Pointer.mouse, Pointer.finger].map(pointer => {
     for key in ["1", "2"] { tab.press(key) }
     tab.type(field, "10")
-    start = pixel_of(tab, east, 6.4)
-    (x, y) = (start.x.round(), start.y.round())
-    if is_finger {
-      tab.finger_down(chart, x, y)
-      tab.finger_move(chart, x + pixels, y)
-      tab.finger_up()
-    } else {
-      tab.point_at(chart, x, y)
-      tab.pointer_down()
-      tab.point_at(chart, x + pixels, y)
-      tab.pointer_up()
-    }
-
+    exact = on_screen(tab, pixel_of(tab, east, 6.4))
+    start = vec2(exact.x.round(), exact.y.round())
+    pointer.drag(tab, start, start + vec2(pixels, 0.0))
     left = saved(tab)
     for key in ["1", "delete", "2", "delete"] { tab.press_in(chart, key) }
     left
@@ -127,10 +115,8 @@ test "boxes that share a center have badges that can each be seen and dragged" {
   corner = points_in(tab, ".box.plane .outline", "d")[0]
   scale = points_in(tab, "#sea", "transform")[1].x
   for i, dragged in Craft.all {
-    tab.point_at(chart, badges[i].x, badges[i].y)
-    tab.pointer_down()
-    tab.point_at(chart, badges[i].x - 10.0 * scale, badges[i].y)
-    tab.pointer_up()
+    start = on_screen(tab, badges[i])
+    Pointer.mouse.drag(tab, start, start - vec2(10.0 * scale, 0.0))
     for craft in Craft.all {
       moved = points_in(tab, ".box.{craft.name} .outline", "d")[0] - corner
       expect (moved - vec2(if craft == dragged { -10.0 } else { 0.0 }, 0.0)).length() < 0.15
