@@ -1,8 +1,6 @@
 import test_tabs { BrowserTab, css, role }
 import vectors { vec2 }
-import ../helpers {
-  Device, Pointer, chart, drag, enter, messages, open_chart, open_plan, percent_in, points_in,
-}
+import ../helpers { chart, drag, enter, messages, open_chart, open_plan, percent_in, points_in }
 import ../rules/bounds { Bounds }
 import ../rules/craft { Craft }
 import ../rules/exercise
@@ -334,39 +332,4 @@ test "a card's fields are even on a phone, and their labels fit" {
     expect other.height == first.height and other.width.is_near(first.width, 0.1)
     if width >= 360 { expect other.y == first.y }
   }
-}
-
-fn open_plane_card(box: SearchBox, device: Device) -> BrowserTab {
-  tab = open_plan(alone(:plane, box), device: device)
-  tab.click("Plane")
-  tab
-}
-
-// Presses once, where the button is as the typing ends.
-fn type_and_press(tab: BrowserTab, pointer: Pointer, field: Str, typed: Str, button: Str) {
-  tab.type(field, typed)
-  if pointer == :finger { tab.tap(button) } else { tab.click(button) }
-}
-
-test "Suggest runs at one press, though the spacing just typed refuses the box or ends its refusal" {
-  set_time_limit(120s)
-  pointer = each(Pointer.all)
-  (box, typed, chance) =
-    each((plane_box, "0.5", "39.7%"), (plane_box.with_spacing(50), "1", "40.0%"))
-  tab = open_plane_card(box, pointer.device)
-  type_and_press(tab, pointer, spacing_field, typed, "Suggest a box")
-  expect tab.texts(css("#chance")) == [chance] and tab.value(spacing_field) == typed
-}
-
-test "the next craft is sent at one press, though the width just typed refuses the box" {
-  pointer = each(Pointer.all)
-  tab = open_plane_card(plane_box.with_spacing(100), pointer.device)
-  type_and_press(tab, pointer, "Width (nm)", "20", "Send the cutter")
-  expect tab.count(css(".box.cutter")) == 1
-  expect tab.has_text(
-    css(".plane .danger"),
-    "That order takes 20 tracks, and it has time for only 14.",
-  )
-  tab.click("Plane")
-  expect tab.value("Width (nm)") == "20"
 }

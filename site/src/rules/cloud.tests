@@ -53,13 +53,6 @@ test "each pass is another chance, and a raft that slips through keeps its weigh
   expect prospect(spots, sweeps).passed == 7500
 }
 
-test "a box covers what's along its heading" {
-  footprint = SearchBox(vec2(1.0, 1.0), 10.0, 2.0, 45).footprint()
-  expect footprint.covers(vec2(4.0, 4.0))
-  expect not footprint.covers(vec2(5.0, 5.0))
-  expect not footprint.covers(vec2(-2.0, 4.0))
-}
-
 test "a cloud outlasts any number of near-perfect searches" {
   var spots: List<Spot> = [row[0]]
   for _ in 0..20 { spots = after_empty_search(spots, [sweep_at(0.0, 9999)]) }

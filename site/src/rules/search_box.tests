@@ -20,6 +20,13 @@ test "a box keeps its spacing as it's moved, resized and turned" (spacing: Spaci
     == SearchBox { east: 10.0, north: 2.0, length: 5.0, width: 6.0, heading: 54, spacing }
 }
 
+test "a box covers what's along its heading" {
+  footprint = SearchBox(vec2(1.0, 1.0), 10.0, 2.0, 45).footprint()
+  expect footprint.covers(vec2(4.0, 4.0))
+  expect not footprint.covers(vec2(5.0, 5.0))
+  expect not footprint.covers(vec2(-2.0, 4.0))
+}
+
 test "a saved box keeps its spacing, and one that was saved without any is on Auto" {
   box = json.decode<SearchBox>(`{"east":9,"north":4,"length":19,"width":14,"heading":44}`)
   expect box == plane_box and box.spacing is none
