@@ -53,7 +53,8 @@ pub live shows_plan = @shown_minutes_out >= 0.0
 pub live shown_searches =
   min(desk.empty_searches.size, exercise.searches_due(desk.scenario, @shown_hours))
 
-pub live shown_dots = exercise.dots_at(desk.clouds[@shown_searches], desk.wakes, @shown_hours)
+pub live shown_dots =
+  exercise.dots_at(desk.weight_history[@shown_searches], desk.wakes, @shown_hours)
 
 // There's no looking ahead of a launch, or of the debrief.
 pub fn slide_to(hours: F64) {

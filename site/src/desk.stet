@@ -39,10 +39,10 @@ pub live empty_searches = @current.empty_searches
 pub live hour = @current.hour()
 
 pub live wakes = exercise.wakes_for(@scenario)
-pub live clouds = exercise.clouds(@scenario, @empty_searches, @wakes)
+pub live weight_history = exercise.weight_history(@scenario, @empty_searches, @wakes)
 
 // The cloud that the present search is planned over.
-pub live spots = exercise.drifted(@clouds[@empty_searches.size], @wakes, @hour)
+pub live spots = exercise.spots_at(@weight_history[@empty_searches.size], @wakes, @hour)
 pub live sweeps = plan.sweeps(@current.plan, @scenario)
 pub live prospect = cloud.prospect(@spots, @sweeps)
 

@@ -129,17 +129,17 @@ pub fn chance_of_success(spots: [Spot], sweeps: [Sweep]) -> Chance {
 }
 
 // The chance that all the searches so far had between them, which is the weight that has gone.
-pub fn chance_so_far(spots: [Spot]) -> Chance {
-  spec at_first = spots.size * full_weight
-  spec left = spots.sum(spot => spot.weight)
+pub fn chance_so_far(weights: [Weight]) -> Chance {
+  spec at_first = weights.size * full_weight
+  spec left = weights.sum()
   claim if at_first > 0 { result == (at_first - left) * certain / at_first }
 
   var gone: i128 = 0, total: i128 = 0
-  for i, spot in spots {
+  for i, weight in weights {
     invariant total == i * full_weight
-    invariant total - gone == spots[..i].sum(earlier => earlier.weight)
+    invariant total - gone == weights[..i].sum()
 
-    gone += full_weight - spot.weight
+    gone += full_weight - weight
     total += full_weight
   }
 

@@ -27,7 +27,7 @@ test "an overlap is counted once" {
 test "an empty search leaves each point the chance that it was missed" {
   after = after_empty_search(row, overlapping)
   expect after.map(spot => spot.weight * 100 / full_weight) == [20, 10, 50, 100]
-  expect chance_so_far(after) == 5500
+  expect chance_so_far(after.map(spot => spot.weight)) == 5500
 }
 
 test "the same search is worth less a second time, and the water outside it more" {
@@ -57,7 +57,7 @@ test "a cloud outlasts any number of near-perfect searches" {
   var spots: List<Spot> = [row[0]]
   for _ in 0..20 { spots = after_empty_search(spots, [sweep_at(0.0, 9999)]) }
   expect total_weight(spots) == 1
-  expect chance_so_far(spots) == 9999
+  expect chance_so_far(spots.map(spot => spot.weight)) == 9999
 }
 
 expect chance_of_success(row, []) == 0

@@ -11,7 +11,7 @@ test "an estimate from every spot is the exact figure, before and after empty se
 ) {
   sweep = plan.sweep(plan.sortie_for(craft, sketch.box()) else return, trawler)
   wakes = exercise.wakes_for(trawler)[..300]
-  history = exercise.clouds(trawler, [four_craft(), four_craft()], wakes)
-  spots = exercise.drifted(history[if is_reweighted { 2 } else { 0 }], wakes, 12)
+  history = exercise.weight_history(trawler, [four_craft(), four_craft()], wakes)
+  spots = exercise.spots_at(history[if is_reweighted { 2 } else { 0 }], wakes, 12)
   expect Estimator(spots).prospect(sweep) == cloud.prospect(spots, [sweep])
 }

@@ -2,7 +2,7 @@
 // and the log are worked out from that.
 import fields
 import json { Json }
-import ./chance { Chance, full_weight }
+import ./chance { Chance, Weight, full_weight }
 import ./cloud { Dot, Spot }
 import ./craft { Craft }
 import ./drift { Wake }
@@ -106,19 +106,22 @@ pub fn Exercise.mark_empty(edit self) {
   self = Exercise { scenario: @scenario, empty_searches: searches, stage: next }
 }
 
-// The cloud before any search, and then after each empty one. A raft keeps its weight as it drifts,
-// so the hole that a search leaves moves with the water.
-pub fn clouds(scenario: Scenario, empty_searches: [Plan], wakes: [Wake]) -> List<List<Spot>>
-    uses nothing {
+// Each raft's weight before any search, and then after each empty one. A raft keeps its weight as
+// it drifts, so the hole that a search leaves moves with the water.
+pub fn weight_history(
+  scenario: Scenario,
+  empty_searches: [Plan],
+  wakes: [Wake],
+) -> List<List<Weight>> uses nothing {
   claim result.size == empty_searches.size + 1
-  claim every spots in result { spots.size == wakes.size }
-  claim every spot in result[0] { spot.weight == full_weight }
+  claim every weights in result { weights.size == wakes.size }
+  claim every weight in result[0] { weight == full_weight }
 
   // Each search starts from the weights that the last one left, and applies all of its sweeps.
   claim every index, search in empty_searches {
     every i, wake in wakes {
-      result[index + 1][i].weight == chance.after_miss(
-        result[index][i].weight,
+      result[index + 1][i] == chance.after_miss(
+        result[index][i],
         cloud.detection_of(
           wake.course_from(hour_of(scenario, index)),
           plan.sweeps(search, scenario),
@@ -131,21 +134,22 @@ pub fn clouds(scenario: Scenario, empty_searches: [Plan], wakes: [Wake]) -> List
   claim every index, search in empty_searches {
     every i, wake in wakes {
       plan.is_passed_by_a_craft(wake.course_from(hour_of(scenario, index)), search)
-        or result[index + 1][i].weight == result[index][i].weight
+        or result[index + 1][i] == result[index][i]
     }
   }
 
   // ...and no weight ever comes back.
   claim every later in 0..result.size {
     every earlier in 0..later {
-      every i in 0..wakes.size { result[later][i].weight <= result[earlier][i].weight }
+      every i in 0..wakes.size { result[later][i] <= result[earlier][i] }
     }
   }
 
-  var all: List<List<Spot>> = [wakes.map(wake => Spot { course: wake.course_from(0) })]
+  var all: List<List<Weight>> = [List.filled(wakes.size, Weight(full_weight))]
   for index, search in empty_searches {
-    searched = drifted(all[index], wakes, hour_of(scenario, index))
-    all.push(cloud.after_empty_search(searched, plan.sweeps(search, scenario)))
+    searched = spots_at(all[index], wakes, hour_of(scenario, index))
+    left = cloud.after_empty_search(searched, plan.sweeps(search, scenario))
+    all.push(left.map(spot => spot.weight))
   }
 
   prove every index, search in empty_searches {
@@ -162,25 +166,22 @@ pub fn clouds(scenario: Scenario, empty_searches: [Plan], wakes: [Wake]) -> List
   all
 }
 
-// The same rafts, for a search at another hour.
-pub fn drifted(spots: [Spot], wakes: [Wake], hour: Int) -> List<Spot> {
-  require spots.size == wakes.size
-  claim result.size == spots.size and every i, spot in spots { result[i].weight == spot.weight }
+// The rafts with these weights, for a search at this hour.
+pub fn spots_at(weights: [Weight], wakes: [Wake], hour: Int) -> List<Spot> {
+  require weights.size == wakes.size
+  claim result.size == weights.size and every i, weight in weights { result[i].weight == weight }
   claim every i, wake in wakes { identical(result[i].course, wake.course_from(hour)) }
 
-  List.filled_by(spots.size, i => Spot {
-    course: wakes[i].course_from(hour),
-    weight: spots[i].weight,
-  })
+  List.filled_by(weights.size, i => Spot { course: wakes[i].course_from(hour), weight: weights[i] })
 }
 
 // The same rafts, as they're drawn at any time.
-pub fn dots_at(spots: [Spot], wakes: [Wake], hours: F64) -> List<Dot> {
-  require spots.size == wakes.size
-  claim result.size == spots.size and every i, spot in spots { result[i].weight == spot.weight }
+pub fn dots_at(weights: [Weight], wakes: [Wake], hours: F64) -> List<Dot> {
+  require weights.size == wakes.size
+  claim result.size == weights.size and every i, weight in weights { result[i].weight == weight }
   claim every i, wake in wakes { identical(result[i].position, wake.at(hours)) }
 
-  List.filled_by(spots.size, i => Dot { position: wakes[i].at(hours), weight: spots[i].weight })
+  List.filled_by(weights.size, i => Dot { position: wakes[i].at(hours), weight: weights[i] })
 }
 
 pub data LogEntry { number: Int, hour: Int, area: F64, chance: Chance, chance_so_far: Chance }
@@ -190,7 +191,7 @@ pub LogEntry is fields.Fields
 // A line for each search that has been made.
 pub fn log(scenario: Scenario, searches: [Plan], wakes: [Wake]) -> List<LogEntry> {
   // Its chances come from the same clouds that the searches were planned over.
-  spec stages = clouds(scenario, searches, wakes)
+  spec stages = weight_history(scenario, searches, wakes)
   claim result.size == searches.size
   claim every index, entry in result {
     entry.number == index + 1
@@ -200,15 +201,15 @@ pub fn log(scenario: Scenario, searches: [Plan], wakes: [Wake]) -> List<LogEntry
 
   claim every index, entry in result {
     entry.chance == cloud.chance_of_success(
-      drifted(stages[index], wakes, entry.hour),
+      spots_at(stages[index], wakes, entry.hour),
       plan.sweeps(searches[index], scenario),
     )
   }
 
-  history = clouds(scenario, searches, wakes)
+  history = weight_history(scenario, searches, wakes)
   List.filled_by(searches.size, index => {
     hour = hour_of(scenario, index)
-    before = drifted(history[index], wakes, hour)
+    before = spots_at(history[index], wakes, hour)
     LogEntry {
       number: index + 1,
       hour,

@@ -20,15 +20,16 @@ expect Craft.all.all(craft => craft.endurance <= hours_between_searches * 60)
 
 test "each search lowers just the rafts that were passed in its own hours" {
   wakes = wakes_for(setting_east)
-  [_, first, second] = clouds(setting_east, [helicopter_at(10.0), helicopter_at(18.0)], wakes)
-    else panic("there should be three")
+  [_, first, second] = weight_history(
+    setting_east,
+    [helicopter_at(10.0), helicopter_at(18.0)],
+    wakes,
+  ) else panic("there should be three")
   early = Sortie.plan(:helicopter, helicopter_at(10.0)[:helicopter])
   late = Sortie.plan(:helicopter, helicopter_at(18.0)[:helicopter])
   for i, wake in wakes {
-    expect (first[i].weight == full_weight)
-      == minutes_of_passes(early, wake.hourly[10..]).is_empty()
-    expect (second[i].weight == first[i].weight)
-      == minutes_of_passes(late, wake.hourly[16..]).is_empty()
+    expect (first[i] == full_weight) == minutes_of_passes(early, wake.hourly[10..]).is_empty()
+    expect (second[i] == first[i]) == minutes_of_passes(late, wake.hourly[16..]).is_empty()
   }
 }
 
@@ -54,10 +55,10 @@ test "five searches by all four craft leave the weights that a plain model gives
     )
   })
 
-  for made, spots in clouds(scenario, searches, wakes) {
-    for i, spot in spots {
+  for made, weights in weight_history(scenario, searches, wakes) {
+    for i, weight in weights {
       // The rules round each chance to a ten-thousandth.
-      expect (F64(spot.weight) / F64(full_weight)).is_near(
+      expect (F64(weight) / F64(full_weight)).is_near(
         chance_of_missing(wakes[i], scenario, searches[..made]),
         0.001,
       )
@@ -69,7 +70,7 @@ test "a box that's out of reach rules nothing out" {
   far = Scenario { ..flat_calm, north: -30, current_toward: 180, current_tenths: 25 }
   wakes = wakes_for(far)
   search = alone(:lifeboat, SearchBox(vec2(0.0, -55.0), 9.0, 9.0, 0))
-  expect clouds(far, [search], wakes)[1].all(spot => spot.weight == full_weight)
+  expect weight_history(far, [search], wakes)[1].all(weight => weight == full_weight)
   expect log(far, [search], wakes)[0].area == 0.0
 }
 
@@ -78,7 +79,7 @@ test "a box whose tracks are too far apart rules nothing out, though it holds mo
   wakes = wakes_for(south)
   search = alone(:lifeboat, SearchBox(vec2(6.0, -25.0), 10.0, 60.0, 0))
   expect wakes.count(wake => search[:lifeboat].footprint().covers(wake.at(10.0))) > 1500
-  expect clouds(south, [search], wakes)[1].all(spot => spot.weight == full_weight)
+  expect weight_history(south, [search], wakes)[1].all(weight => weight == full_weight)
 }
 
 test "the running chance is that of the first search, or failing that the second" {
@@ -141,7 +142,8 @@ test "rounding never shows in a chance, however thorough an exercise's searches 
 // The cloud that a search is planned over, after these empty ones.
 fn spots_after(scenario: Scenario, searches: [Plan]) -> List<Spot> {
   wakes = wakes_for(scenario)
-  drifted(clouds(scenario, searches, wakes)[searches.size], wakes, hour_of(scenario, searches.size))
+  weights = weight_history(scenario, searches, wakes)[searches.size]
+  spots_at(weights, wakes, hour_of(scenario, searches.size))
 }
 
 // The percentages are unrounded, and the rules round each pass's chance to a ten-thousandth.

@@ -32,7 +32,7 @@ pub const with_the_drift = SearchBox(vec2(8.0, 0.0), 16.0, 11.0, 50)
 // The plane's box on the trawler's cloud, which is worth 39.7% on Auto.
 pub const plane_box = SearchBox(vec2(9.0, 4.0), 19.0, 14.0, 44)
 
-// A plan for the trawler's first search, which was worth 71% while the cloud held still.
+// A plan for the trawler's first search, which is worth 59.0%.
 pub fn four_craft() -> Plan {
   var search = alone(:cutter, with_the_drift)
   search[:helicopter] = SearchBox(vec2(8.0, 4.0), 9.0, 13.0, 300)

@@ -21,8 +21,8 @@ pub fn real_wake(scenario: Scenario, empty_searches: [Plan], wakes: [Wake]) -> W
   for index, search in empty_searches {
     earlier = Exercise { scenario, empty_searches: copy empty_searches[..index], plan: search }
     if sighting(earlier, wakes[real].course_from(earlier.hour())) is none { continue }
-    left = exercise.clouds(scenario, empty_searches, wakes)[index + 1]
-    real = rng.weighted(left.map(spot => F64(spot.weight))) else panic("every weight is positive")
+    left = exercise.weight_history(scenario, empty_searches, wakes)[index + 1]
+    real = rng.weighted(left.map(weight => F64(weight))) else panic("every weight is positive")
   }
 
   wakes[real]
