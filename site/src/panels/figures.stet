@@ -6,7 +6,7 @@ import ../words
 import ./tradeoff_plot { TradeoffPlot }
 
 pub view Figures(sortie: Sortie) {
-  live odds = tradeoff.odds_of(sortie, desk.scenario, desk.spots)
+  live rated = tradeoff.rate_exactly(sortie, desk.scenario, desk.spots)
 
   <Endurance timing={sortie.timing()}/>
   <p class="spacing">
@@ -23,11 +23,11 @@ pub view Figures(sortie: Sortie) {
     "Its lookouts sweep {sortie.craft.sweep_width(desk.scenario).to_fixed(2)} nm in this weather."
   </p>
   <dl class="product">
-    <div><dt>"Raft passed"</dt><dd>{words.percent(@odds.passed)}</dd></div>
-    <div><dt>"Seen if passed"</dt><dd>{words.percent(@odds.seen)}</dd></div>
-    <div><dt>"Success"</dt><dd>{words.percent(@odds.success)}</dd></div>
+    <div><dt>"Raft passed"</dt><dd>{words.percent(@rated.prospect.passed)}</dd></div>
+    <div><dt>"Seen if passed"</dt><dd>{words.percent(@rated.seen_if_passed())}</dd></div>
+    <div><dt>"Success"</dt><dd>{words.percent(@rated.prospect.success)}</dd></div>
   </dl>
-  <TradeoffPlot sortie={sortie} now={@odds}/>
+  <TradeoffPlot sortie={sortie} now={@rated}/>
 }
 
 view Endurance(timing: Timing) {

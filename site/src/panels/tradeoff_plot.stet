@@ -5,7 +5,7 @@ import ../desk
 import ../rules/chance { Chance, certain }
 import ../rules/estimate { Estimator }
 import ../rules/sortie { Sortie }
-import ../rules/tradeoff { Odds, areas }
+import ../rules/tradeoff { RatedBox, areas }
 import ../words
 
 const left = 32.0
@@ -21,14 +21,14 @@ fn x_of(area: F64) -> F64 {
 
 fn y_of(odds: Chance) -> F64 { bottom - (bottom - top) * F64(odds) / F64(certain) }
 
-fn line(sizes: [Odds], figure: fn(Odds) -> Chance) -> Text {
-  paths.line(sizes.map(odds => vec2(x_of(odds.box.area()), y_of(figure(odds)))))
+fn line(sizes: [RatedBox], figure: fn(RatedBox) -> Chance) -> Text {
+  paths.line(sizes.map(rated => vec2(x_of(rated.box.area()), y_of(figure(rated)))))
 }
 
-pub view TradeoffPlot(sortie: Sortie, now: Odds) {
+pub view TradeoffPlot(sortie: Sortie, now: RatedBox) {
   live estimator = Estimator(desk.spots)
   live sizes = tradeoff.curve(sortie, desk.scenario, @estimator)
-  live peak: Odds = @sizes.max_by(odds => odds.success) else now
+  live peak: RatedBox = @sizes.max_by(rated => rated.prospect.success) else now
 
   <svg
     class="tradeoff"
@@ -37,11 +37,11 @@ pub view TradeoffPlot(sortie: Sortie, now: Odds) {
     aria-label="Those three chances, by the box's area"
   >
     <Axes/>
-    <path class="passed" d={line(@sizes, odds => odds.passed)}/>
-    <path class="seen" d={line(@sizes, odds => odds.seen)}/>
-    <path class="found" d={line(@sizes, odds => odds.success)}/>
+    <path class="passed" d={line(@sizes, rated => rated.prospect.passed)}/>
+    <path class="seen" d={line(@sizes, rated => rated.seen_if_passed())}/>
+    <path class="found" d={line(@sizes, rated => rated.prospect.success)}/>
     <line class="now" x1={x_of(now.box.area())} x2={x_of(now.box.area())} y1={top} y2={bottom}/>
-    <circle cx={x_of(now.box.area())} cy={y_of(now.success)} r="4"/>
+    <circle cx={x_of(now.box.area())} cy={y_of(now.prospect.success)} r="4"/>
   </svg>
   <ul class="curves">
     <li class="for-passed">"Raft passed"</li>
@@ -49,8 +49,8 @@ pub view TradeoffPlot(sortie: Sortie, now: Odds) {
     <li class="for-found">"Success"</li>
   </ul>
   <p class="peak">
-    if @peak.success > now.success {
-      "On its own, it peaks at {words.percent(@peak.success)} with {@peak.box.area().to_fixed(0)} nm². "
+    if @peak.prospect.success > now.prospect.success {
+      "On its own, it peaks at {words.percent(@peak.prospect.success)} with {@peak.box.area().to_fixed(0)} nm². "
       <button class="link" on.click={desk.set_box(sortie.craft, @peak.box)}>"Resize"</button>
     } else {
       "At {now.box.area().to_fixed(0)} nm², it's at the peak of its curve."

@@ -57,7 +57,7 @@ type Climb { craft: Craft, scenario: Scenario, estimator: Estimator }
 
 fn Climb.score(self, box: SearchBox) -> Chance {
   sortie = plan.sortie_for(@craft, box) else return 0
-  @estimator.prospect(plan.sweep(sortie, @scenario)).success
+  @estimator.approximate_prospect(plan.sweep(sortie, @scenario)).success
 }
 
 // A box that's too big for its ordered spacing scores nothing, and so would those near it. This

@@ -13,7 +13,7 @@ pub fn Estimator.new(spots: [Spot]) -> Estimator {
   Estimator { samples, total: samples.sum(sample => sample.weight) }
 }
 
-pub fn Estimator.prospect(self, sweep: Sweep) -> Prospect {
+pub fn Estimator.approximate_prospect(self, sweep: Sweep) -> Prospect {
   var passed = 0.0, found = 0.0
   for sample in @samples {
     count = sweep.passes(sample.course)

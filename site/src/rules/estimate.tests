@@ -13,5 +13,5 @@ test "an estimate from every spot is the exact figure, before and after empty se
   wakes = exercise.wakes_for(trawler)[..300]
   history = exercise.weight_history(trawler, [four_craft(), four_craft()], wakes)
   spots = exercise.spots_at(history[if is_reweighted { 2 } else { 0 }], wakes, 12)
-  expect Estimator(spots).prospect(sweep) == cloud.prospect(spots, [sweep])
+  expect Estimator(spots).approximate_prospect(sweep) == cloud.prospect(spots, [sweep])
 }
