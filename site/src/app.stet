@@ -17,7 +17,7 @@ task start {
 task follow_presses { await moved_press.follow_presses() }
 
 view Page() {
-  <div class="app dark" on.keydown={keys.give_order(event)}>
+  <div class="app dark" on.keydown={keys.run_page_command(event)}>
     <TopBar/>
     <main>
       <Chart/>

@@ -17,7 +17,7 @@ pub view Help(on.close) {
       <summary>"Keyboard"</summary>
       <div class="columns">
         <div class="stack">
-          <shortcuts.Sheet commands={keys.orders}/>
+          <shortcuts.Sheet commands={keys.page_commands}/>
           <shortcuts.Sheet commands={keys.pans}/>
         </div>
         <shortcuts.Sheet commands={keys.nudges}/>

@@ -8,17 +8,17 @@ import ./rules/craft { Craft }
 import ./rules/sea { Point }
 import ./rules/search_box { SearchBox }
 
-pub type Order = choose(Craft) | undo | redo | let_go
+pub type PageCommand = choose(Craft) | undo | redo | cancel_drag
 pub type Nudge = shift(F64, F64) | grow(F64, F64) | turn(Int) | recall
 
-pub const orders: List<Command<Order>> = [
+pub const page_commands: List<Command<PageCommand>> = [
   Command { id: :choose(:helicopter), label: "Send or select the helicopter", keys: "1" },
   Command { id: :choose(:plane), label: "The plane", keys: "2" },
   Command { id: :choose(:cutter), label: "The cutter", keys: "3" },
   Command { id: :choose(:lifeboat), label: "The lifeboat", keys: "4" },
   Command { id: :undo, label: "Undo", keys: "mod+z" },
   Command { id: :redo, label: "Redo", keys: "mod+shift+z" },
-  Command { id: :let_go, label: "Cancel a drag", keys: "escape" },
+  Command { id: :cancel_drag, label: "Cancel a drag", keys: "escape" },
 ]
 
 pub const nudges: List<Command<Nudge>> = [
@@ -45,17 +45,17 @@ pub const pans: List<Command<Point>> = [
 var listener = shortcuts.Listener()
 
 // These keys work anywhere on the page.
-pub fn give_order(event: KeyEvent) {
+pub fn run_page_command(event: KeyEvent) {
   if mission.is_under_way { return }
-  order = @listener.press(event, orders) else return
-  match order {
+  command = @listener.press(event, page_commands) else return
+  match command {
     :choose(craft) => {
       desk.send(craft)
       Window.focus("chart")
     }
     :undo => desk.step_back()
     :redo => desk.step_forward()
-    :let_go => desk.drop_trial()
+    :cancel_drag => desk.drop_trial()
   }
 }
 

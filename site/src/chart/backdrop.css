@@ -5,6 +5,4 @@
 .grid line { stroke: var(--chart-ink); opacity: 0.11 }
 .grid text { fill: var(--chart-ink); font-size: 10px; opacity: 0.8 }
 
-.craft-badge { color: var(--craft) }
-.craft-badge > circle { fill: var(--background); stroke: var(--craft) }
 .base text { fill: var(--craft); font-size: 11px; text-anchor: middle }

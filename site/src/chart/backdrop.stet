@@ -1,6 +1,6 @@
 // The parts of the chart that never move: the coast, the grid and the bases.
-import icons { Drawing, Icon }
 import vectors { vec2 }
+import ../craft_badge { Badge }
 import ../rules/craft { Craft }
 import ../rules/sea
 import ../words
@@ -52,20 +52,6 @@ fn multiples(step: Int, low: F64, high: F64) -> List<Int> {
 
 expect multiples(10, -14.0, 20.0) == [-10, 0, 10, 20]
 expect multiples(10, 3.0, 4.0).is_empty()
-
-pub table icon_of(craft: Craft) -> Drawing {
-  :helicopter => icons.helicopter
-  :plane      => icons.plane
-  :cutter     => icons.ship
-  :lifeboat   => icons.life_buoy
-}
-
-pub view Badge(craft: Craft) {
-  <g class="craft-badge">
-    <circle r="12"/>
-    <g transform="translate(-8 -8)"><Icon name={icon_of(craft)} width="16" height="16"/></g>
-  </g>
-}
 
 pub view Bases() {
   for craft in Craft.all {

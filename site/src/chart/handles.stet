@@ -1,6 +1,7 @@
 // The handles of the selected box, and the badge on each box. They keep their size at any zoom.
 import icons { Icon }
 import ../clock
+import ../craft_badge { Badge }
 import ../desk
 import ../mission
 import ../rules/craft { Craft }
@@ -8,7 +9,6 @@ import ../rules/grip { Grip }
 import ../rules/plan { Plan }
 import ../rules/sea { Point }
 import ../rules/search_box { SearchBox }
-import ./backdrop
 import ./camera
 import ./paths
 
@@ -85,7 +85,7 @@ pub view Handles() {
   for craft, box in desk.current.plan key craft {
     <g class="handles {craft.name}">
       <g class="tag" transform={paths.translate(camera.to_screen(@badges[craft]))}>
-        <backdrop.Badge craft={craft}/>
+        <Badge craft={craft}/>
       </g>
       if desk.selected == craft { <Grips box={box}/> }
     </g>

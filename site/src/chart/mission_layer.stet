@@ -1,9 +1,9 @@
 // The craft where they are or would be in their search, and the real raft once the exercise is
 // over.
 import ../clock
+import ../craft_badge { Badge }
 import ../desk
 import ../rules/plan
-import ./backdrop
 import ./camera
 import ./handles
 import ./paths
@@ -16,7 +16,7 @@ pub view UnderWay(minutes: F64) {
     <g class="under-way {sortie.craft.name}">
       <path class="trail" class.foreseen={handles.are_shown} d={paths.line(trail)}/>
       <g transform={paths.translate(trail[trail.size - 1])}>
-        <backdrop.Badge craft={sortie.craft}/>
+        <Badge craft={sortie.craft}/>
       </g>
     </g>
   }

@@ -22,7 +22,7 @@ pub fn press(event: PointerEvent) {
   @pointers.press(event)
 
   // A second finger turns a drag into a pinch.
-  let_go()
+  cancel_drag()
 
   // A mouse makes a field hand over its entry first, but a finger doesn't, and picking up another
   // box would close the field's card.
@@ -59,9 +59,9 @@ pub fn lift(event: PointerEvent) {
 
 pub fn cancel(event: PointerEvent) {
   @pointers.cancel(event)
-  let_go()
+  cancel_drag()
 }
 
-fn let_go() {
+fn cancel_drag() {
   if @hold.take() is not none { desk.drop_trial() }
 }

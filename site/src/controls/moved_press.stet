@@ -11,7 +11,7 @@ var press: Press? = none
 
 pub fn follow_presses() {
   document.on_mousedown(event => @press = press_at(event), capture: true)
-  document.on_mouseup(event => let_go(event), capture: true)
+  document.on_mouseup(event => pass_on_if_moved(event), capture: true)
 
   // The listeners last only as long as this call's task.
   await until false
@@ -27,7 +27,7 @@ fn press_at(event: MouseEvent) -> Press? {
   Press { button, place: button.get_bounding_client_rect() }
 }
 
-fn let_go(event: MouseEvent) {
+fn pass_on_if_moved(event: MouseEvent) {
   Press { button, place } = @press.take() else return
   has_stayed = place.left.floor() <= event.client_x <= place.right
     and place.top.floor() <= event.client_y <= place.bottom

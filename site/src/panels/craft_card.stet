@@ -1,8 +1,8 @@
 // One craft's place in the plan: whether it's sent, its box, and what that's worth.
 import icons { Icon }
 import widgets/toasts
-import ../chart/backdrop
 import ../controls/entry { refuse }
+import ../craft_badge { icon_of }
 import ../desk
 import ../icon_button { IconButton }
 import ../keys
@@ -69,7 +69,7 @@ pub view CraftCard(craft: Craft) {
         aria-expanded={@is_open}
         on.click={if @is_open { desk.select(none) } else { desk.send(craft) }}
       >
-        <Icon name={backdrop.icon_of(craft)}/>
+        <Icon name={icon_of(craft)}/>
         <b>{craft.label}</b>
         <small>"{craft.knots} kn for {words.duration(craft.endurance)}"</small>
       </button>

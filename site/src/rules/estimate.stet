@@ -4,22 +4,23 @@ import ./chance { Chance, certain }
 import ./cloud { Prospect, Spot, Sweep }
 import ./passes { Course }
 
-data Sample { course: Course, weight: F64 }
+// A Spot whose weight is a float. The estimator has one for every raft.
+data FloatSpot { course: Course, weight: F64 }
 
-pub type Estimator { samples: List<Sample>, total: F64 }
+pub type Estimator { spots: List<FloatSpot>, total: F64 }
 
-pub fn Estimator.new(spots: [Spot]) -> Estimator {
-  samples = spots.map(spot => Sample { course: spot.course, weight: F64(spot.weight) })
-  Estimator { samples, total: samples.sum(sample => sample.weight) }
+pub fn Estimator.new(exact: [Spot]) -> Estimator {
+  spots = exact.map(spot => FloatSpot { course: spot.course, weight: F64(spot.weight) })
+  Estimator { spots, total: spots.sum(spot => spot.weight) }
 }
 
 pub fn Estimator.approximate_prospect(self, sweep: Sweep) -> Prospect {
   var passed = 0.0, found = 0.0
-  for sample in @samples {
-    count = sweep.passes(sample.course)
+  for spot in @spots {
+    count = sweep.passes(spot.course)
     if count == 0 { continue }
-    passed += sample.weight
-    found += sample.weight * F64(chance.repeated(sweep.detection, count)) / F64(certain)
+    passed += spot.weight
+    found += spot.weight * F64(chance.repeated(sweep.detection, count)) / F64(certain)
   }
 
   Prospect {

@@ -1,0 +1,2 @@
+.craft-badge { color: var(--craft) }
+.craft-badge > circle { fill: var(--background); stroke: var(--craft) }
