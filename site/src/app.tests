@@ -12,8 +12,9 @@ test "the hint follows the trainee through a first search" {
   expect tab.has_text(css(".hint"), "Plan the next search")
 }
 
-test "a first search by the helicopter's suggested box has the same chance in the plan and the log" {
+test "README.md's first search shows the figures that it gives" {
   tab = open_chart()
+  expect tab.is_visible("Overdue trawler") and tab.texts(readout)[0] == "Hour 12"
   tab.click("Send the helicopter")
   expect tab.texts(css("#chance")) == ["9.7%"]
   tab.click("Suggest a box")
